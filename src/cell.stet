@@ -39,7 +39,7 @@ pub fn Cell.current_at(self, light: Irradiance, voltage: F64) -> F64 {
   photocurrent - @lost_current(junction)
 }
 
-fn Cell.photocurrent_in(self, light: Irradiance) -> F64 {
+pub fn Cell.photocurrent_in(self, light: Irradiance) -> F64 {
   @photocurrent * light / standard_irradiance
 }
 

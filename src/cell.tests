@@ -1,16 +1,8 @@
+import ./model { imbalance }
 import ./samples { Light, silicon }
 
 type Current = F64 where 0.0 <= it <= 2000.0
 type Voltage = F64 where -10.0 <= it <= 0.0
-
-// The current that the textbook equation gives, less the current that's said to flow. It falls as
-// the voltage or the current rises, and is zero on the cell's curve.
-fn imbalance(cell: Cell, light: F64, voltage: F64, current: F64) -> F64 {
-  junction = voltage + current * cell.series_resistance
-  kt_over_q = 1.380649e-23 * 298.15 / 1.602176634e-19
-  diode = cell.saturation_current * (junction / (cell.ideality * kt_over_q)).expm1()
-  cell.photocurrent * light / 1000.0 - diode - junction / cell.shunt_resistance - current
-}
 
 test "a silicon cell has the textbook open-circuit voltage and short-circuit current" {
   // kT/q * ln(9 A / 2e-10 A) is 0.6302 V, and the shunt takes 0.3 mV of that.
