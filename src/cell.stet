@@ -25,7 +25,7 @@ pub data Cell {
 }
 
 const standard_irradiance = 1000.0
-const thermal_voltage = 0.025692579  // kT/q at 25 °C
+const thermal_voltage = 1.380649e-23 * 298.15 / 1.602176634e-19  // kT/q at 25 °C
 
 // The voltage at which the cell carries `current`. It's negative if the light can't supply that.
 pub fn Cell.voltage_at(self, light: Irradiance, current: F64) -> F64 {
@@ -58,7 +58,9 @@ fn Cell.solve_junction(self, loss_weight: F64, voltage_weight: F64, target: F64)
   // it. Leaving out either its linear or its exponential term gives such a start.
   diode_scale = loss_weight * @saturation_current
   linear_slope = loss_weight / @shunt_resistance + voltage_weight
-  var junction = if target > 0.0 {
+  var junction = if diode_scale == 0.0 {
+    target / linear_slope
+  } else if target > 0.0 {
     min(target / linear_slope, @diode_voltage() * (target / diode_scale).log1p())
   } else {
     min((target + diode_scale) / linear_slope, 0.0)

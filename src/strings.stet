@@ -33,7 +33,7 @@ fn Circuit.point_at(self, current: F64) -> Point {
   var voltage = 0.0
   for group in @groups {
     voltage += group.count
-      * if current >= group.bypass_current {
+      * if current > 0.0 and current >= group.bypass_current {
         @module.bypassed_voltage()
       } else {
         F64(@module.cells) * @module.cell.voltage_at(group.light, current)

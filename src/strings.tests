@@ -38,6 +38,10 @@ test "a dark string gives nothing" {
   expect curve.current_at(each(0.0, 10.0)) == 0.0
 }
 
+test "no bypass diode conducts at open circuit, however small its drop" {
+  expect StringCurve(Module { ..panel, diode_drop: 5e-324 }, [0.0]).open_circuit_voltage() == 0.0
+}
+
 test "a string across a shadow's edge matches the model all along its curve" {
   module = Module { ..panel, bypass_diodes: each(0, 1, 3), diode_drop: each(0.0, 0.5) }
   for percent in 0..=105 by 3 {
