@@ -1,7 +1,10 @@
 // Values that several modules' tests share.
 import ./cell { Cell }
+import ./field { Field }
+import ./power_curve { PowerCurve }
 import ./sky { Weather }
 import ./strings { Module }
+import ./units { Limits, Power, Volts }
 
 // A typical crystalline silicon cell.
 pub const silicon = Cell {
@@ -25,4 +28,17 @@ pub const cumulus = Weather {
   wind_speed: 4.0,
   wind_from: 270.0,
   seed: 1,
+}
+
+pub const small_field = Field {
+  rows: 2,
+  modules_per_string: 4,
+  module: panel,
+  row_pitch: 6.0,
+  module_pitch: 1.7,
+}
+
+// A curve with these powers at 10.0 V, 10.1 V and so on.
+pub fn curve_of(powers: [Power]) -> PowerCurve {
+  PowerCurve(Limits { low: 10, high: Volts.units(99 + powers.size) }, powers)
 }

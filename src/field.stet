@@ -1,0 +1,43 @@
+// A field of modules. Each row runs from west to east and is wired as one string, and the strings
+// are in parallel.
+import ./cell { Irradiance }
+import ./power_curve { PowerCurve }
+import ./sky { Elapsed, Length, Sky }
+import ./strings { Module, StringCurve }
+import ./units { Limits, Power, Watts }
+
+pub type Count = Int where 1 <= it <= 10_000
+
+pub data Field {
+  rows: Count,
+  modules_per_string: Count,
+  module: Module,
+  row_pitch: Length,     // in meters, from one row to the next one north
+  module_pitch: Length,  // in meters, from one module to the next one east
+}
+
+// The light on each module of each row.
+pub fn Field.lights(self, sky: Sky, time: Elapsed) -> List<List<Irradiance>> {
+  List.filled_by(@rows, row => List.filled_by(@modules_per_string, place => {
+    sky.light_at(F64(place) * @module_pitch, F64(row) * @row_pitch, time)
+  }))
+}
+
+pub fn Field.solve_strings(self, lights: [List<Irradiance>]) -> List<StringCurve> {
+  lights.map(row => StringCurve(@module, row))
+}
+
+// Strings in parallel share one voltage, and their currents add up.
+pub fn combine(strings: [StringCurve], limits: Limits) -> PowerCurve {
+  claim result.limits == limits
+
+  voltages = limits.voltages().map(voltage => F64(voltage))
+  var currents = List.filled(voltages.size, 0.0)
+  for string in strings { string.add_currents(voltages, edit currents) }
+  PowerCurve(limits, List.filled_by(voltages.size, at => to_power(voltages[at] * currents[at])))
+}
+
+fn to_power(watts: F64) -> Power {
+  milliwatts = (watts * 1000.0).round().to_int() else panic("a field's power is finite")
+  Watts.units(milliwatts)
+}

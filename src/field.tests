@@ -1,0 +1,41 @@
+import ./model
+import ./samples { cumulus, panel, small_field }
+import ./sky { Weather }
+import ./units { Voltage }
+
+const limits = Limits { low: 0, high: 160 }
+
+fn curve_in(lights: [List<Irradiance>]) -> PowerCurve {
+  combine(small_field.solve_strings(lights), limits)
+}
+
+test "each module sees the light at its own place" {
+  sky = Sky(Weather { ..cumulus, cloud_size: 20.0, cloud_edge: 20.0 })
+  lights = small_field.lights(sky, 3s)
+  expect lights.size == 2 and lights.all(row => row.size == 4)
+  expect lights[1][3] == sky.light_at(5.1, 6.0, 3s)
+  expect Set.of(lights.flat_map(row => row.map(light => light.bits()))).size == 8
+}
+
+test "in full sun, a module gives about 260 W at 31 V" {
+  peak = curve_in([List.filled(4, 1000.0), List.filled(4, 1000.0)]).global_peak()
+  expect (F64(peak.power) / 8.0).is_near(260.0, 3.0)
+  expect (F64(peak.voltage) / 4.0).is_near(30.7, 0.3)
+}
+
+test "shade on half a string leaves two peaks with a valley between them" {
+  curve = curve_in([[1000.0, 1000.0, 300.0, 300.0]])
+  expect 55 < curve.global_peak().voltage < 62
+  expect curve.power_at(75) < curve.power_at(130) < curve.global_peak().power
+  expect curve.power_at(150) == 0
+}
+
+test "the field's power matches the model's strings in parallel" {
+  lights: List<List<F64>> = [[1000.0, 700.0, 300.0, 300.0], [50.0, 50.0, 50.0, 0.0]]
+  curve = curve_in(lights)
+  for whole_volts in 0..=160 by 5 {
+    volts = F64(whole_volts)
+    expected = volts * lights.sum(row => model.string_current(panel, row, volts))
+    expect F64(curve.power_at(Voltage(whole_volts))).is_near(expected, 0.001 * volts + 0.001)
+  }
+}

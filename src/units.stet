@@ -1,0 +1,29 @@
+// The inverter's side of the simulation counts in exact decimals, so that no rounding can take a
+// command past a limit, or a harvest past what was available.
+
+pub type Volts = Decimal(1)
+pub type Voltage = Volts where 0 <= it <= 10_000
+pub type VoltageStep = Volts where 0.1 <= it <= 10_000
+
+// The upper bound is more than the largest field could give at the highest voltage.
+pub type Watts = Decimal(3)
+pub type Power = Watts where 0 <= it <= 1_000_000_000_000
+
+// The voltages that the inverter can hold, including both ends.
+pub data Limits { low: Voltage, high: Voltage } where low <= high
+
+pub fn Limits.has(self, voltage: Volts) -> Bool { @low <= voltage <= @high }
+
+// Every voltage within the limits, in rising order.
+pub fn Limits.voltages(self) -> List<Volts> {
+  claim result.size == @high.units - @low.units + 1
+
+  List.filled_by(@high.units - @low.units + 1, at => @low + Volts.units(at))
+}
+
+// The part of the limits that's within `reach` of a voltage.
+pub fn Limits.around(self, voltage: Voltage, reach: Volts) -> Limits {
+  require @has(voltage), reach >= 0
+
+  Limits { low: voltage - min(reach, voltage - @low), high: voltage + min(reach, @high - voltage) }
+}
