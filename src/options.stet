@@ -1,0 +1,98 @@
+// The command line, and the parts of the simulation that it describes.
+import cli
+import ./cell { Cell, Ideality, Photocurrent, SaturationCurrent, SeriesResistance, ShuntResistance }
+import ./field { Count, Field }
+import ./sky { Bearing, Elapsed, Fraction, Length, Sunlight, Weather, WindSpeed }
+import ./strings { CellCount, DiodeCount, DiodeDrop, Module }
+import ./units { Limits, Voltage }
+
+pub type Command =
+  | curve(CurveOptions)  // print each string's current and the field's power by voltage, as CSV
+
+pub data CurveOptions {
+  at: Elapsed = 0s,  // the time since the start of the run
+}
+
+// Simulates cloud shadows over a solar field, and a tracker that looks for its maximum power.
+pub data Options {
+  rows: Count = 4,                // rows in the field, each wired as one string
+  modules: Count = 20,            // modules per string
+  row_pitch: Length = 6.0,        // distance between rows
+  module_pitch: Length = 1.7,     // distance between modules in a row
+  cells: CellCount = 60,          // cells per module
+  bypass_diodes: DiodeCount = 3,  // bypass diodes per module
+  diode_drop: DiodeDrop = 0.5,    // a bypass diode's forward voltage
+
+  photocurrent: Photocurrent = 9.0,               // a cell's photocurrent at 1000 W/m2
+  saturation_current: SaturationCurrent = 2e-10,  // a cell's diode saturation current
+  ideality: Ideality = 1.0,                       // a cell's diode ideality factor
+  series_resistance: SeriesResistance = 0.005,    // a cell's series resistance
+  shunt_resistance: ShuntResistance = 6.0,        // a cell's shunt resistance
+
+  sunlight: Sunlight = 1000.0,   // irradiance outside the shadows
+  shade_light: Fraction = 0.25,  // share of the sunlight that's left in a shadow
+  cloud_cover: Fraction = 0.4,   // share of the ground in shadow
+  cloud_size: Length = 200.0,    // usual distance from one cloud to the next
+  cloud_edge: Length = 10.0,     // usual width of a shadow's soft edge
+  wind_speed: WindSpeed = 3.0,   // speed of the shadows
+  wind_from: Bearing = 270.0,    // where the wind comes from, clockwise from north
+  seed: u64 = 1,                 // chooses the clouds
+
+  min_voltage: Voltage = 250,  // the inverter's lower limit
+  max_voltage: Voltage = 750,  // the inverter's upper limit
+
+  command: Command,
+}
+  where min_voltage <= max_voltage, "--min-voltage is above --max-voltage",
+    bypass_diodes == 0 or cells % bypass_diodes == 0, "--cells isn't a multiple of --bypass-diodes"
+
+pub Options is cli.Cli {
+  row_pitch as "--row-pitch METERS"
+  module_pitch as "--module-pitch METERS"
+  diode_drop as "--diode-drop VOLTS"
+  photocurrent as "--photocurrent AMPS"
+  saturation_current as "--saturation-current AMPS"
+  series_resistance as "--series-resistance OHMS"
+  shunt_resistance as "--shunt-resistance OHMS"
+  sunlight as "--sunlight W/M2"
+  cloud_size as "--cloud-size METERS"
+  cloud_edge as "--cloud-edge METERS"
+  wind_speed as "--wind-speed M/S"
+  wind_from as "--wind-from DEGREES"
+  min_voltage as "--min-voltage VOLTS"
+  max_voltage as "--max-voltage VOLTS"
+  command as "COMMAND"
+}
+
+pub fn Options.field(self) -> Field {
+  cell = Cell {
+    photocurrent: @photocurrent,
+    saturation_current: @saturation_current,
+    ideality: @ideality,
+    series_resistance: @series_resistance,
+    shunt_resistance: @shunt_resistance,
+  }
+
+  Field {
+    rows: @rows,
+    modules_per_string: @modules,
+    module: Module { cell, cells: @cells, bypass_diodes: @bypass_diodes, diode_drop: @diode_drop },
+    row_pitch: @row_pitch,
+    module_pitch: @module_pitch,
+  }
+}
+
+pub fn Options.weather(self) -> Weather {
+  Weather {
+    sunlight: @sunlight,
+    shade_light: @shade_light,
+    cloud_cover: @cloud_cover,
+    cloud_size: @cloud_size,
+    cloud_edge: @cloud_edge,
+    wind_speed: @wind_speed,
+    wind_from: @wind_from,
+    seed: @seed,
+  }
+}
+
+pub fn Options.limits(self) -> Limits { Limits { low: @min_voltage, high: @max_voltage } }

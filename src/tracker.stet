@@ -1,0 +1,133 @@
+// The maximum power point tracker. At every interval it sweeps a grid of voltages, returns to the
+// best of them, and then climbs from there by perturbing the voltage and observing the power.
+// All that it knows of the field is the power at the voltage that it commanded.
+import ./power_curve { OperatingPoint }
+import ./units { Limits, Power, Voltage, VoltageStep, Volts }
+
+// The grid starts at the lower limit, and has every `grid_step` from there that's within the
+// limits.
+pub fn grid_size(limits: Limits, grid_step: VoltageStep) -> Int {
+  (limits.high - limits.low).units / grid_step.units + 1
+}
+
+pub data Settings {
+  limits: Limits,
+  step: VoltageStep,
+  grid_step: VoltageStep,
+  sweep_interval: Int,  // in ticks, from the start of one sweep to the start of the next
+} where sweep_interval > grid_size(limits, grid_step)
+
+pub fn Settings.grid_size(self) -> Int { grid_size(@limits, @grid_step) }
+
+// How the tracker came to its voltage. It only holds if the limits leave no room to move.
+pub table Move | label: Str {
+  sweep        | "sweep"
+  returning    | "return"
+  up           | "up"
+  down         | "down"
+  hold         | "hold"
+}
+
+// The tracker during one tick. The ticks are numbered from 0.
+pub type Tracker {
+  pub readonly settings: Settings,
+  pub readonly tick: Int,
+  pub readonly voltage: Voltage,
+  pub readonly move: Move,
+  best: OperatingPoint,  // the best that the latest sweep has measured
+  previous_power: Power,
+}
+  claim @tick >= 0
+  claim @settings.limits.low <= @voltage <= @settings.limits.high
+  claim @settings.limits.has(@best.voltage)
+
+  // A sweep starts at every interval, and climbs the grid by one voltage a tick.
+  claim (@move is :sweep) == (@tick % @settings.sweep_interval < @settings.grid_size())
+  claim if @move is :sweep {
+    @voltage == @settings.limits.low + @settings.grid_step * (@tick % @settings.sweep_interval)
+  }
+
+pub fn Tracker.new(settings: Settings) -> Tracker {
+  claim result.settings == settings and result.tick == 0
+
+  voltage = settings.limits.low
+  best = OperatingPoint { voltage, power: 0 }
+  Tracker { settings, tick: 0, voltage, move: :sweep, best, previous_power: 0 }
+}
+
+// Takes the power that was measured during this tick, and chooses the voltage for the next.
+pub fn Tracker.advance(edit self, power: Power) {
+  claim @settings == old @settings and @tick == old @tick + 1
+  claim if @move is not :sweep { -@settings.step <= @voltage - old @voltage <= @settings.step }
+
+  if @move is :sweep and (@tick % @settings.sweep_interval == 0 or power > @best.power) {
+    @best = OperatingPoint { voltage: @voltage, power }
+  }
+
+  (move, voltage) = @next_command(power)
+  @tick += 1
+  @move = move
+  @voltage = voltage
+  @previous_power = power
+}
+
+fn Tracker.next_command(self, power: Power) -> (Move, Voltage) {
+  phase = (@tick + 1) % @settings.sweep_interval
+  if phase < @settings.grid_size() {
+    return (:sweep, @settings.limits.low + @settings.grid_step * phase)
+  }
+
+  reach = @settings.limits.around(@voltage, @settings.step)
+  if @move is :sweep | :returning and @voltage != @best.voltage {
+    return (:returning, max(reach.low, min(@best.voltage, reach.high)))
+  }
+
+  if reach.low == reach.high { return (:hold, @voltage) }
+  if @should_go_up(power) { (:up, reach.high) } else { (:down, reach.low) }
+}
+
+fn Tracker.should_go_up(self, power: Power) -> Bool {
+  if @voltage == @settings.limits.low { return true }
+
+  // No power means that the voltage is past open circuit, where there's no slope to follow.
+  if @voltage == @settings.limits.high or power == 0 { return false }
+
+  match @move {
+    :up => power > @previous_power
+    :down => power <= @previous_power
+    :sweep | :returning | :hold => true
+  }
+}
+
+spec fn is_on_grid(settings: Settings, voltage: Voltage) -> Bool {
+  settings.limits.low <= voltage <= settings.limits.high
+    and (voltage.units - settings.limits.low.units) % settings.grid_step.units == 0
+}
+
+// Which sweep a tick belongs to or follows, counting from 0.
+spec fn sweep_number(tracker: Tracker) -> Int { tracker.tick / tracker.settings.sweep_interval }
+
+pub proof fn a_sweep_stays_on_the_grid(tracker: Tracker) {
+  require tracker.move is :sweep
+
+  claim is_on_grid(tracker.settings, tracker.voltage)
+}
+
+pub proof fn a_sweep_visits_no_voltage_twice(first: Tracker, second: Tracker) {
+  require first.settings == second.settings, sweep_number(first) == sweep_number(second)
+  require first.move is :sweep, second.move is :sweep, first.tick != second.tick
+
+  claim first.voltage != second.voltage
+}
+
+// For each grid voltage, every interval has a tick at which the tracker is sweeping there.
+pub proof fn a_sweep_misses_no_voltage(tracker: Tracker, voltage: Voltage) {
+  require is_on_grid(tracker.settings, voltage)
+
+  spec settings = tracker.settings
+  spec phase = (voltage.units - settings.limits.low.units) / settings.grid_step.units
+  claim 0 <= phase < settings.sweep_interval
+  claim if tracker.tick % settings.sweep_interval == phase {
+    tracker.move is :sweep and tracker.voltage == voltage
+  }
+}

@@ -1,0 +1,108 @@
+const settings = Settings {
+  limits: Limits { low: 10, high: 55 },
+  step: 2,
+  grid_step: 10,
+  sweep_interval: 40,
+}
+
+// The tracker at each tick, when `measure` gives the power for a tick and a voltage.
+fn follow(chosen: Settings, ticks: Size, measure: fn(Int, Voltage) -> Power) -> List<Tracker> {
+  var tracker = Tracker(chosen), history = List<Tracker>()
+  for tick in 0..ticks {
+    history.push(tracker)
+    tracker.advance(measure(tick, tracker.voltage))
+  }
+
+  history
+}
+
+fn commands(history: [Tracker]) -> Text {
+  history.map(tracker => "{tracker.move.label} {tracker.voltage}").join(", ")
+}
+
+// A peak that falls by 10 W for each volt on either side.
+fn hill(voltage: Voltage, top: Volts, height: Int) -> Power {
+  Power(max(height - (voltage - top).units.abs(), 0))
+}
+
+test "it sweeps, returns to the best voltage a step at a time, and circles the peak" {
+  expect commands(follow(settings, 16, (_, voltage) => hill(voltage, 38, 500)))
+    == "sweep 10.0, sweep 20.0, sweep 30.0, sweep 40.0, sweep 50.0, "
+      + "return 48.0, return 46.0, return 44.0, return 42.0, return 40.0, "
+      + "up 42.0, down 40.0, down 38.0, down 36.0, up 38.0, up 40.0"
+}
+
+test "it stays on a peak that's been overtaken, until a sweep finds the higher one" {
+  history = follow(settings, 80, (tick, voltage) => {
+    max(hill(voltage, 46, 100), hill(voltage, 22, if tick < 10 { 50 } else { 150 }))
+  })
+
+  expect history[10..40].all(tracker => 44 <= tracker.voltage <= 48)
+  expect history[62..].all(tracker => 20 <= tracker.voltage <= 24)
+}
+
+test "a sweep forgets what the one before it measured" {
+  history = follow(settings, 80, (tick, voltage) => {
+    if tick < 40 {
+      hill(voltage, 50, 900)
+    } else {
+      max(hill(voltage, 50, 50), hill(voltage, 30, 80))
+    }
+  })
+
+  expect history[60..].all(tracker => 28 <= tracker.voltage <= 32)
+}
+
+test "it comes down when it's stranded past open circuit" {
+  history =
+    follow(settings, 40, (tick, voltage) => hill(voltage, if tick < 8 { 50 } else { 20 }, 90))
+  expect history[30..].all(tracker => 18 <= tracker.voltage <= 22)
+}
+
+test "it takes a short step to reach a limit, and stays beside it" {
+  history = follow(settings, 12, (_, voltage) => hill(voltage, 70, 900))
+  expect commands(history[5..])
+    == "up 52.0, up 54.0, up 55.0, down 53.0, up 55.0, down 53.0, up 55.0"
+}
+
+test "it holds if the limits are equal" {
+  fixed = Settings { ..settings, limits: Limits { low: 30, high: 30 }, sweep_interval: 3 }
+  expect commands(follow(fixed, 4, (_, _) => 5)) == "sweep 30.0, hold 30.0, hold 30.0, sweep 30.0"
+}
+
+type Tenths = Int where 1 <= it <= 60
+
+test "the rules hold whatever is measured" (
+  low: Tenths,
+  width: Tenths,
+  step: Tenths,
+  grid_step: Tenths,
+  rest: Tenths,
+  powers: List<Power>,
+) {
+  limits = Limits { low: Volts.units(low - 1), high: Volts.units(low + width - 2) }
+  var grid = List<Voltage>(), next: Volts = limits.low
+  while next <= limits.high {
+    grid.push(next)
+    next += Volts.units(grid_step)
+  }
+
+  interval = grid.size + rest
+  chosen = Settings {
+    limits,
+    step: Volts.units(step),
+    grid_step: Volts.units(grid_step),
+    sweep_interval: interval,
+  }
+
+  measured = powers + [0]
+  history = follow(chosen, 3 * interval, (tick, _) => measured[tick % measured.size])
+  expect history.all(tracker => limits.low <= tracker.voltage <= limits.high)
+  for cycle in history.chunks(interval) {
+    expect cycle[0].move is :sweep
+    expect cycle.filter(tracker => tracker.move is :sweep).map(tracker => tracker.voltage) == grid
+    for at in grid.size..interval {
+      expect (cycle[at].voltage - cycle[at - 1].voltage).units.abs() <= step
+    }
+  }
+}
