@@ -6,11 +6,12 @@ import ./sky { Sky }
 import ./tables
 
 fn run(options: Options, write: fn([u8]) fails io.Error) {
-  field = options.field()
-  sky = Sky(options.weather())
   match options.command {
+    :series => tables.write_series(options.scenario(), write)
     :curve(curve) => {
-      tables.write_curve(field.solve_strings(field.lights(sky, curve.at)), options.limits(), write)
+      field = options.field()
+      lights = field.lights(Sky(options.weather()), curve.at)
+      tables.write_curve(field.solve_strings(lights), options.limits(), write)
     }
   }
 }
@@ -18,7 +19,10 @@ fn run(options: Options, write: fn([u8]) fails io.Error) {
 fn main() -> u8 {
   options = cli.read<Options>("shadesim") catch e { return cli.report(e) }
   io.with_stdout(write => run(options, write)) catch e {
-    return io.report(1, "shadesim: the output is incomplete: {e}")
+    return match e {
+      cli.Error(mistake) => cli.report(mistake)
+      io.Error(reason) => io.report(1, "shadesim: the output is incomplete: {reason}")
+    }
   }
 
   0

@@ -21,6 +21,38 @@ test "curve prints each string's current and the field's power" with scenarios {
   })
 }
 
+test "series prints a row for each tick" with scenarios {
+  with_tool(() => {
+    expect run_command(
+      "series --rows 2 --cloud-cover 0 --min-voltage 600 --max-voltage 620 --duration 500ms"
+    )
+      == CommandResult {
+        stdout: """
+          time_s,light_w_m2,move,voltage_v,harvested_w,available_w,best_voltage_v
+          0.000,1000.0,sweep,600.0,10328.630,10372.025,614.8
+          0.100,1000.0,sweep,620.0,10361.742,10372.025,614.8
+          0.200,1000.0,down,616.0,10370.709,10372.025,614.8
+          0.300,1000.0,down,612.0,10371.355,10372.025,614.8
+          0.400,1000.0,down,608.0,10363.686,10372.025,614.8
+
+          """,
+      }
+  })
+}
+
+test "times that don't fit together are refused" with scenarios {
+  with_tool(() => {
+    expect run_command("series --tick 0s")
+      == refusal("--tick: must be a whole number of milliseconds, from 1ms to 8760h")
+    expect run_command("series --duration 250ms")
+      == refusal("--duration isn't a multiple of --tick")
+    expect run_command("series --sweep-interval 5050ms")
+      == refusal("--sweep-interval isn't a multiple of --tick")
+    expect run_command("series --sweep-interval 2600ms")
+      == refusal("--sweep-interval has to be longer than a sweep, which takes 26 ticks")
+  })
+}
+
 test "options that make no sense are refused" with scenarios {
   with_tool(() => {
     expect run_command("curve --rows 0") == refusal("--rows must be 1 to 10000")

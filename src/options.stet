@@ -2,11 +2,18 @@
 import cli
 import ./cell { Cell, Ideality, Photocurrent, SaturationCurrent, SeriesResistance, ShuntResistance }
 import ./field { Count, Field }
+import ./simulation { Scenario }
 import ./sky { Bearing, Elapsed, Fraction, Length, Sunlight, Weather, WindSpeed }
 import ./strings { CellCount, DiodeCount, DiodeDrop, Module }
-import ./units { Limits, Voltage }
+import ./tracker
+import ./units { Limits, Voltage, VoltageStep }
+
+pub type Period = Duration
+  where 1ms <= it <= 8760h and it.micros() % 1000 == 0,
+    "must be a whole number of milliseconds, from 1ms to 8760h"
 
 pub type Command =
+  | series               // print the power and the tracker's move at every tick, as CSV
   | curve(CurveOptions)  // print each string's current and the field's power by voltage, as CSV
 
 pub data CurveOptions {
@@ -38,8 +45,13 @@ pub data Options {
   wind_from: Bearing = 270.0,    // where the wind comes from, clockwise from north
   seed: u64 = 1,                 // chooses the clouds
 
-  min_voltage: Voltage = 250,  // the inverter's lower limit
-  max_voltage: Voltage = 750,  // the inverter's upper limit
+  min_voltage: Voltage = 250,    // the inverter's lower limit
+  max_voltage: Voltage = 750,    // the inverter's upper limit
+  step: VoltageStep = 4,         // the tracker's largest move between sweeps
+  grid_step: VoltageStep = 20,   // spacing of the voltages that a sweep visits
+  sweep_interval: Period = 60s,  // time from the start of one sweep to the next
+  tick: Period = 100ms,          // time between the tracker's moves
+  duration: Period = 600s,       // length of the run
 
   command: Command,
 }
@@ -61,6 +73,8 @@ pub Options is cli.Cli {
   wind_from as "--wind-from DEGREES"
   min_voltage as "--min-voltage VOLTS"
   max_voltage as "--max-voltage VOLTS"
+  step as "--step VOLTS"
+  grid_step as "--grid-step VOLTS"
   command as "COMMAND"
 }
 
@@ -96,3 +110,33 @@ pub fn Options.weather(self) -> Weather {
 }
 
 pub fn Options.limits(self) -> Limits { Limits { low: @min_voltage, high: @max_voltage } }
+
+// Fails if the options that time a run don't fit together. A single curve doesn't depend on them.
+pub fn Options.scenario(self) -> Scenario {
+  ticks = @whole_ticks(@duration) else fail invalid("--duration isn't a multiple of --tick")
+  sweep_interval =
+    @whole_ticks(@sweep_interval) else fail invalid("--sweep-interval isn't a multiple of --tick")
+  sweep_ticks = tracker.grid_size(@limits(), @grid_step)
+  if sweep_interval <= sweep_ticks {
+    fail invalid("--sweep-interval has to be longer than a sweep, which takes {sweep_ticks} ticks")
+  }
+
+  Scenario {
+    field: @field(),
+    weather: @weather(),
+    tracker: tracker.Settings {
+      limits: @limits(),
+      step: @step,
+      grid_step: @grid_step,
+      sweep_interval,
+    },
+    tick_length: @tick,
+    ticks,
+  }
+}
+
+fn Options.whole_ticks(self, period: Period) -> Size? {
+  if period.micros() % @tick.micros() == 0 { period / @tick } else { none }
+}
+
+fn invalid(message: LogLine) -> cli.Error { cli.invalid("shadesim", message) }

@@ -2,8 +2,10 @@
 import ./cell { Cell }
 import ./field { Field }
 import ./power_curve { PowerCurve }
+import ./simulation { Scenario }
 import ./sky { Weather }
 import ./strings { Module }
+import ./tracker { Settings }
 import ./units { Limits, Power, Volts }
 
 // A typical crystalline silicon cell.
@@ -36,6 +38,20 @@ pub const small_field = Field {
   module: panel,
   row_pitch: 6.0,
   module_pitch: 1.7,
+}
+
+// Half a minute, with a sweep every ten seconds.
+pub const short_run = Scenario {
+  field: small_field,
+  weather: Weather { ..cumulus, cloud_size: 30.0, cloud_edge: 2.0, wind_speed: 1.0 },
+  tracker: Settings {
+    limits: Limits { low: 20, high: 140 },
+    step: 2,
+    grid_step: 10,
+    sweep_interval: 100,
+  },
+  tick_length: 100ms,
+  ticks: 300,
 }
 
 // A curve with these powers at 10.0 V, 10.1 V and so on.

@@ -1,7 +1,19 @@
 // The CSV that the commands print. No cell ever needs quotes.
 import ./field
+import ./simulation { Sample, Scenario }
 import ./strings { StringCurve }
-import ./units { Limits }
+import ./units { Limits, seconds }
+
+// Writes a row for each tick, as the run goes.
+pub fn write_series<E>(scenario: Scenario, write: fn([u8]) fails E) {
+  write("time_s,light_w_m2,move,voltage_v,harvested_w,available_w,best_voltage_v\n")
+  simulation.run(scenario, sample => write(series_row(sample)))
+}
+
+fn series_row(sample: Sample) -> Text {
+  "{seconds(sample.time)},{sample.mean_light.to_fixed(1)},{sample.move.label},{sample.voltage},"
+    + "{sample.harvested},{sample.available.power},{sample.available.voltage}\n"
+}
 
 // Writes a row for each voltage within the limits.
 pub fn write_curve<E>(strings: [StringCurve], limits: Limits, write: fn([u8]) fails E) {

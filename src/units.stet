@@ -9,6 +9,10 @@ pub type VoltageStep = Volts where 0.1 <= it <= 10_000
 pub type Watts = Decimal(3)
 pub type Power = Watts where 0 <= it <= 1_000_000_000_000
 
+pub type Seconds = Decimal(3)
+
+pub fn seconds(time: Duration) -> Seconds { Seconds.units(time.ms()) }
+
 // The voltages that the inverter can hold, including both ends.
 pub data Limits { low: Voltage, high: Voltage } where low <= high
 

@@ -1,0 +1,60 @@
+import ./model
+import ./samples { short_run }
+import ./strings { Module }
+import ./units { Limits }
+
+fn samples_of(scenario: Scenario) -> List<Sample> {
+  var samples = List<Sample>()
+  run(scenario, sample => samples.push(sample))
+  samples
+}
+
+fn under(weather: Weather) -> List<Sample> { samples_of(Scenario { ..short_run, weather }) }
+
+test "under a clear sky, the tracker settles within 1% of the peak" {
+  samples = under(Weather { ..short_run.weather, cloud_cover: 0.0 })
+  expect samples.size == 300 and samples[299].time == 29.9s
+  expect samples[30..100].all(sample => F64(sample.harvested) > 0.99 * F64(sample.available.power))
+}
+
+test "in the dark, nothing is available or harvested" {
+  samples = under(Weather { ..short_run.weather, sunlight: 0.0 })
+  expect samples.all(sample => sample.available.power == 0 and sample.harvested == 0)
+}
+
+test "the light only changes if there's wind" {
+  still = under(Weather { ..short_run.weather, wind_speed: 0.0 })
+  expect still.all(sample => sample.available == still[0].available)
+  expect Set.of(samples_of(short_run).map(sample => sample.available.power.units)).size > 50
+}
+
+test "each tick's powers are the model's, in that tick's light" {
+  sky = Sky(short_run.weather)
+  samples = samples_of(short_run)
+  for at in 0..samples.size by 23 {
+    sample = samples[at]
+    lights = short_run.field.lights(sky, 100ms * at)
+    for (voltage, power) in [
+      (sample.voltage, sample.harvested),
+      (sample.available.voltage, sample.available.power),
+    ] {
+      current = lights.sum(row => model.string_current(short_run.field.module, row, F64(voltage)))
+      expect F64(power).is_near(F64(voltage) * current, 0.002 * F64(voltage))
+    }
+  }
+}
+
+test "any modules in any weather can be simulated" (module: Module, weather: Weather) {
+  tracker = Settings {
+    limits: Limits { low: 0, high: 20 },
+    step: 3,
+    grid_step: 7,
+    sweep_interval: 6,
+  }
+
+  field = Field { ..short_run.field, module }
+  samples = samples_of(Scenario { ..short_run, field, weather, tracker, ticks: 8 })
+  expect samples.all(sample => sample.harvested <= sample.available.power)
+  expect samples.map(sample => sample.move is :sweep)
+    == [true, true, true, false, false, false, true, true]
+}
