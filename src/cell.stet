@@ -48,7 +48,7 @@ fn Cell.diode_voltage(self) -> F64 { @ideality * thermal_voltage }
 
 // The current that flows through the diode and the shunt, and so never leaves the cell.
 fn Cell.lost_current<T: Elementary>(self, junction: T) -> T {
-  @saturation_current * (junction / @diode_voltage()).expm1() + junction / @shunt_resistance
+  @saturation_current * ((junction / @diode_voltage()).exp() - 1.0) + junction / @shunt_resistance
 }
 
 // Finds the junction voltage u at which `loss_weight * lost_current(u) + voltage_weight * u` equals

@@ -1,4 +1,5 @@
 // Runs the tracker against the field, one tick at a time.
+import parallel
 import ./cell { Irradiance }
 import ./field { Field, combine }
 import ./power_curve { OperatingPoint, PowerCurve }
@@ -46,18 +47,32 @@ pub fn Sample.new(
   }
 }
 
+// What the field offers during one tick, which doesn't depend on the tracker.
+data Conditions { time: Elapsed, mean_light: Irradiance, curve: PowerCurve }
+
+fn Scenario.conditions(self, sky: Sky, tick: Int) -> Conditions {
+  time = @tick_length * tick
+  lights = @field.lights(sky, time)
+  Conditions {
+    time,
+    mean_light: lights.sum(row => row.sum()) / F64(@field.rows * @field.modules_per_string),
+    curve: combine(@field.solve_strings(lights), @tracker.limits),
+  }
+}
+
+// Solving the strings takes nearly all the time, so the cores share this many ticks at once.
+const batch_size = 64
+
 // Passes each tick's sample to `record`, in order.
 pub fn run<E>(scenario: Scenario, record: fn(Sample) fails E) {
-  field = scenario.field
   sky = Sky(scenario.weather)
   var tracker = Tracker(scenario.tracker)
-  for tick in 0..scenario.ticks {
-    time = scenario.tick_length * tick
-    lights = field.lights(sky, time)
-    mean_light = lights.sum(row => row.sum()) / F64(field.rows * field.modules_per_string)
-    curve = combine(field.solve_strings(lights), scenario.tracker.limits)
-    sample = Sample(time, mean_light, tracker, curve)
-    tracker.advance(sample.harvested)
-    record(sample)
+  for first in 0..scenario.ticks by batch_size {
+    count = min(batch_size, scenario.ticks - first)
+    for conditions in parallel.filled_by(count, at => scenario.conditions(sky, first + at)) {
+      sample = Sample(conditions.time, conditions.mean_light, tracker, conditions.curve)
+      tracker.advance(sample.harvested)
+      record(sample)
+    }
   }
 }
