@@ -28,12 +28,12 @@ test "series prints a row for each tick" with scenarios {
     )
       == CommandResult {
         stdout: """
-          time_s,light_w_m2,move,voltage_v,harvested_w,available_w,best_voltage_v
-          0.000,1000.0,sweep,600.0,10328.630,10372.025,614.8
-          0.100,1000.0,sweep,620.0,10361.742,10372.025,614.8
-          0.200,1000.0,down,616.0,10370.709,10372.025,614.8
-          0.300,1000.0,down,612.0,10371.355,10372.025,614.8
-          0.400,1000.0,down,608.0,10363.686,10372.025,614.8
+          time_s,light_w_m2,move,voltage_v,harvested_w,available_w,best_voltage_v,local_peak_v
+          0.000,1000.0,sweep,600.0,10328.630,10372.025,614.8,
+          0.100,1000.0,sweep,620.0,10361.742,10372.025,614.8,
+          0.200,1000.0,down,616.0,10370.709,10372.025,614.8,
+          0.300,1000.0,down,612.0,10371.355,10372.025,614.8,
+          0.400,1000.0,down,608.0,10363.686,10372.025,614.8,
 
           """,
       }

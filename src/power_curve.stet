@@ -1,5 +1,5 @@
 // The power that a field gives at each voltage that the inverter can hold, at one moment.
-import ./units { Limits, Power, Voltage, Volts }
+import ./units { Limits, Power, Voltage, VoltageStep, Volts }
 
 pub data OperatingPoint { voltage: Voltage, power: Power }
 
@@ -51,4 +51,45 @@ pub fn PowerCurve.global_peak(self) -> OperatingPoint {
   claim @is_highest(result, @limits)
 
   @highest_in(@limits)
+}
+
+// A peak has no higher ground within one step. A tracker would walk over any smaller ripple.
+spec fn PowerCurve.is_peak(self, point: OperatingPoint, step: VoltageStep) -> Bool {
+  @limits.has(point.voltage) and @is_highest(point, @limits.around(point.voltage, step))
+}
+
+// The peak that's reached from `voltage` by only going uphill, at most one step at a time.
+fn PowerCurve.climb(self, voltage: Voltage, step: VoltageStep) -> OperatingPoint {
+  require @limits.has(voltage)
+  claim @is_peak(result, step) and result.power >= @power_at(voltage)
+
+  var top = OperatingPoint { voltage, power: @power_at(voltage) }
+  loop {
+    invariant @limits.has(top.voltage) and top.power == @power_at(top.voltage)
+    invariant top.power >= @power_at(voltage)
+
+    next = @highest_in(@limits.around(top.voltage, step))
+    if next.power == top.power { return top }
+    top = next
+  }
+}
+
+// The local peak that holds a tracker at `voltage`, or none if climbing would take it to within 1%
+// of the global peak's power. In changing light a tracker wanders around its peak, so this asks
+// which hill it's on, and not how near it is to the top.
+pub fn PowerCurve.local_peak_at(self, voltage: Voltage, step: VoltageStep) -> OperatingPoint? {
+  require @limits.has(voltage)
+  claim if result is some(peak) { @is_peak(peak, step) and peak.power >= @power_at(voltage) }
+
+  // The tracker is never blamed unless the curve has clearly more to give somewhere else.
+  claim if result is some(peak) {
+    any other: Voltage {
+      @limits.has(other) and peak.power * 100 < @power_at(other) * 99
+    }
+  }
+
+  top = @climb(voltage, step)
+
+  // Past open circuit the curve is flat at zero, which isn't a peak.
+  if top.power > 0 and top.power * 100 < @global_peak().power * 99 { top } else { none }
 }

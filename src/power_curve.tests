@@ -5,3 +5,30 @@ test "the global peak is the highest point, even at a limit, and the lowest volt
   expect curve_of([1, 5, 2, 7, 9]).global_peak() == OperatingPoint { voltage: 10.4, power: 9 }
   expect curve_of([0, 0, 0]).global_peak() == OperatingPoint { voltage: 10, power: 0 }
 }
+
+// The voltage of the local peak that holds a tracker at each of the curve's voltages.
+fn local_peaks(powers: [Power], step: VoltageStep) -> Text {
+  curve = curve_of(powers)
+  peaks = curve.limits.voltages().map(voltage => curve.local_peak_at(voltage, step))
+  peaks.map(peak => if peak is some(point) { "{point.voltage}" } else { "-" }).join(" ")
+}
+
+test "all of the lower hill counts as its local peak, and none of the higher one" {
+  expect local_peaks([1, 3, 5, 4, 2, 6, 9, 7], 0.1) == "10.2 10.2 10.2 10.2 - - - -"
+}
+
+test "a limit can be a local peak" {
+  expect local_peaks([5, 4, 1, 8, 9, 2, 1, 3], 0.1) == "10.0 10.0 - - - - 10.7 10.7"
+}
+
+test "a ripple that's narrower than a step isn't a peak" {
+  expect local_peaks([1, 4, 3, 6, 9], 0.1) == "10.1 10.1 - - -"
+  expect local_peaks([1, 4, 3, 6, 9], 0.2) == "- - - - -"
+}
+
+test "a peak within 1% of the global one isn't held against the tracker" {
+  expect local_peaks([99, 1, 100], 0.1) == "- - -"
+  expect local_peaks([98.999, 1, 100], 0.1) == "10.0 - -"
+}
+
+test "there's no peak past open circuit" { expect local_peaks([5, 9, 0, 0, 0], 0.1) == "- - - - -" }

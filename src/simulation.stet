@@ -23,8 +23,10 @@ pub type Sample {
   pub readonly voltage: Voltage,
   pub readonly harvested: Power,
   pub readonly available: OperatingPoint,
+  pub readonly local_peak: OperatingPoint?,  // the one that the tracker is sitting on
 }
   claim @harvested <= @available.power
+  claim if @local_peak is some(peak) { peak.power < @available.power }
 
 pub fn Sample.new(
   time: Elapsed,
@@ -44,6 +46,11 @@ pub fn Sample.new(
     voltage: tracker.voltage,
     harvested: curve.power_at(tracker.voltage),
     available: curve.global_peak(),
+    local_peak: if tracker.move.is_tracking {
+      curve.local_peak_at(tracker.voltage, tracker.settings.step)
+    } else {
+      none
+    },
   }
 }
 

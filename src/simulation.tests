@@ -58,3 +58,13 @@ test "any modules in any weather can be simulated" (module: Module, weather: Wea
   expect samples.map(sample => sample.move is :sweep)
     == [true, true, true, false, false, false, true, true]
 }
+
+test "even light has one peak, so the tracker is never on a local one" {
+  samples = under(Weather { ..short_run.weather, cloud_cover: each(0.0, 1.0) })
+  expect samples.all(sample => sample.local_peak is none)
+}
+
+test "a tracker that's sweeping or returning isn't sitting on a peak" {
+  stuck = samples_of(short_run).filter(sample => sample.local_peak is not none)
+  expect not stuck.is_empty() and stuck.all(sample => sample.move is :up | :down)
+}

@@ -6,13 +6,14 @@ import ./units { Limits, seconds }
 
 // Writes a row for each tick, as the run goes.
 pub fn write_series<E>(scenario: Scenario, write: fn([u8]) fails E) {
-  write("time_s,light_w_m2,move,voltage_v,harvested_w,available_w,best_voltage_v\n")
+  write("time_s,light_w_m2,move,voltage_v,harvested_w,available_w,best_voltage_v,local_peak_v\n")
   simulation.run(scenario, sample => write(series_row(sample)))
 }
 
 fn series_row(sample: Sample) -> Text {
+  local_peak = if sample.local_peak is some(peak) { "{peak.voltage}" } else { "" }
   "{seconds(sample.time)},{sample.mean_light.to_fixed(1)},{sample.move.label},{sample.voltage},"
-    + "{sample.harvested},{sample.available.power},{sample.available.voltage}\n"
+    + "{sample.harvested},{sample.available.power},{sample.available.voltage},{local_peak}\n"
 }
 
 // Writes a row for each voltage within the limits.

@@ -20,12 +20,12 @@ pub data Settings {
 pub fn Settings.grid_size(self) -> Int { grid_size(@limits, @grid_step) }
 
 // How the tracker came to its voltage. It only holds if the limits leave no room to move.
-pub table Move | label: Str {
-  sweep        | "sweep"
-  returning    | "return"
-  up           | "up"
-  down         | "down"
-  hold         | "hold"
+pub table Move | label: Str | is_tracking: Bool {
+  sweep        | "sweep"    | false
+  returning    | "return"   | false
+  up           | "up"       | true
+  down         | "down"     | true
+  hold         | "hold"     | true
 }
 
 // The tracker during one tick. The ticks are numbered from 0.
