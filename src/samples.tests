@@ -2,7 +2,7 @@
 import ./cell { Cell }
 import ./field { Field }
 import ./power_curve { PowerCurve }
-import ./simulation { Scenario }
+import ./simulation { Sample, Scenario }
 import ./sky { Weather }
 import ./strings { Module }
 import ./tracker { Settings }
@@ -52,6 +52,12 @@ pub const short_run = Scenario {
   },
   tick_length: 100ms,
   ticks: 300,
+}
+
+pub fn samples_of(scenario: Scenario) -> List<Sample> {
+  var samples = List<Sample>()
+  simulation.run(scenario, sample => samples.push(sample))
+  samples
 }
 
 // A curve with these powers at 10.0 V, 10.1 V and so on.

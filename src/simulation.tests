@@ -1,13 +1,7 @@
 import ./model
-import ./samples { short_run }
+import ./samples { samples_of, short_run }
 import ./strings { Module }
 import ./units { Limits }
-
-fn samples_of(scenario: Scenario) -> List<Sample> {
-  var samples = List<Sample>()
-  run(scenario, sample => samples.push(sample))
-  samples
-}
 
 fn under(weather: Weather) -> List<Sample> { samples_of(Scenario { ..short_run, weather }) }
 

@@ -1,0 +1,91 @@
+// What a run comes to: its energy, its sweeps, and its stretches on a local peak.
+import ./meter { Meter }
+import ./power_curve { OperatingPoint }
+import ./simulation { Sample, Scenario }
+import ./units { Watts }
+
+// A sweep, and the return to its best voltage. The end of the run may cut either short.
+pub data Sweep { start: Duration, visited: Int, best: OperatingPoint, meter: Meter }
+
+// The peak that held the tracker during a tick, and the one that it missed.
+pub data Gap { local: OperatingPoint, global: OperatingPoint }
+
+fn Gap.watts(self) -> Watts { @global.power - @local.power }
+
+// Consecutive ticks on a local peak.
+pub data Stretch { start: Duration, widest_gap: Gap, meter: Meter }
+
+// Consecutive ticks that are shown as one line of a timeline.
+pub data Period { start: Duration, meter: Meter, has_sweep: Bool, has_local_peak: Bool }
+
+pub type Summary {
+  pub readonly total: Meter = Meter(),
+  pub readonly sweeps: List<Sweep> = [],
+  pub readonly stretches: List<Stretch> = [],
+  pub readonly periods: List<Period> = [],
+  sweep_interval: Int,
+  period_ticks: Int,
+  was_on_local_peak: Bool = false,
+}
+
+// Runs the scenario, and divides it into at most `max_periods` periods.
+pub fn summarize(scenario: Scenario, max_periods: Int) -> Summary {
+  require max_periods > 0
+
+  var summary = Summary {
+    sweep_interval: scenario.tracker.sweep_interval,
+    period_ticks: scenario.ticks.ceil_div(max_periods),
+  }
+
+  simulation.run(scenario, sample => summary.add(sample))
+  summary
+}
+
+fn Summary.add(edit self, sample: Sample) {
+  @add_to_period(sample)
+  if not sample.move.is_tracking { @add_to_sweep(sample) }
+  if sample.local_peak is some(peak) { @add_to_stretch(sample, peak) }
+  @was_on_local_peak = sample.local_peak is not none
+  @total.add(sample)
+}
+
+fn Summary.add_to_period(edit self, sample: Sample) {
+  if @total.ticks % @period_ticks == 0 {
+    @periods.push(Period {
+      start: sample.time,
+      meter: Meter(),
+      has_sweep: false,
+      has_local_peak: false,
+    })
+  }
+
+  edit period = @periods[@periods.size - 1]
+  period.meter.add(sample)
+  if sample.move is :sweep { period.has_sweep = true }
+  if sample.local_peak is not none { period.has_local_peak = true }
+}
+
+fn Summary.add_to_sweep(edit self, sample: Sample) {
+  point = OperatingPoint { voltage: sample.voltage, power: sample.harvested }
+  if @total.ticks % @sweep_interval == 0 {
+    @sweeps.push(Sweep { start: sample.time, visited: 0, best: point, meter: Meter() })
+  }
+
+  edit sweep = @sweeps[@sweeps.size - 1]
+  sweep.meter.add(sample)
+  if sample.move is :sweep {
+    sweep.visited += 1
+    if point.power > sweep.best.power { sweep.best = point }
+  }
+}
+
+fn Summary.add_to_stretch(edit self, sample: Sample, peak: OperatingPoint) {
+  gap = Gap { local: peak, global: sample.available }
+  if not @was_on_local_peak {
+    @stretches.push(Stretch { start: sample.time, widest_gap: gap, meter: Meter() })
+  }
+
+  edit stretch = @stretches[@stretches.size - 1]
+  stretch.meter.add(sample)
+  if gap.watts() > stretch.widest_gap.watts() { stretch.widest_gap = gap }
+}
