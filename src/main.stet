@@ -2,11 +2,13 @@
 import cli
 import io
 import ./options { Options }
+import ./report
 import ./sky { Sky }
 import ./tables
 
 fn run(options: Options, write: fn([u8]) fails io.Error) {
   match options.command {
+    :report(chosen) => write(report.text(options.scenario(), chosen.min_stretch))
     :series => tables.write_series(options.scenario(), write)
     :curve(curve) => {
       field = options.field()

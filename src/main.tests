@@ -21,6 +21,34 @@ test "curve prints each string's current and the field's power" with scenarios {
   })
 }
 
+// A shadow's edge leaves the tracker on a local peak from 46 s until the sweep at 60 s.
+const stuck_run = "--rows 1 --modules 4 --cloud-size 30 --cloud-edge 2 --wind-speed 0.2 --seed 2 "
+  + "--min-voltage 20 --max-voltage 140 --step 3 --grid-step 10 "
+  + "--tick 500ms --sweep-interval 30s --duration 80s"
+
+const stuck_report: [u8] = embed "golden/stuck.txt"
+
+test "report shows the tracker sitting on a local peak" with scenarios {
+  with_tool(() => {
+    expect run_command("report {stuck_run}") == CommandResult { stdout: stuck_report.utf8_lossy() }
+  })
+}
+
+test "report counts the stretches that are too short to list" with scenarios {
+  with_tool(() => {
+    expect run_command("report {stuck_run} --min-stretch 15s").stdout
+      .contains("differed most\nNot listed: 1 stretch shorter than 15s\n")
+  })
+}
+
+test "report gives no percentages of nothing" with scenarios {
+  with_tool(() => {
+    text = run_command("report --sunlight 0 --duration 100ms").stdout
+    expect text.contains("The tracker never sat on a local peak.")
+    expect text.contains("Harvested               0.000 Wh\n")
+  })
+}
+
 test "series prints a row for each tick" with scenarios {
   with_tool(() => {
     expect run_command(

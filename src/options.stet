@@ -13,8 +13,13 @@ pub type Period = Duration
     "must be a whole number of milliseconds, from 1ms to 8760h"
 
 pub type Command =
-  | series               // print the power and the tracker's move at every tick, as CSV
-  | curve(CurveOptions)  // print each string's current and the field's power by voltage, as CSV
+  | report(ReportOptions)  // print a timeline, the sweeps, the local peaks and the energy
+  | series                 // print the power and the tracker's move at every tick, as CSV
+  | curve(CurveOptions)    // print each string's current and the field's power by voltage, as CSV
+
+pub data ReportOptions {
+  min_stretch: Period = 1s,  // the shortest stretch on a local peak to list
+}
 
 pub data CurveOptions {
   at: Elapsed = 0s,  // the time since the start of the run

@@ -1,0 +1,147 @@
+// A run's summary, as text for a person to read.
+import unicode
+import ./meter { Energy, Meter, watt_hours }
+import ./simulation { Scenario }
+import ./summary { Period, Summary, summarize }
+import ./units { seconds }
+
+const timeline_lines = 40
+const bar_width = 30
+
+data Report { scenario: Scenario, summary: Summary }
+
+// Runs the scenario. Stretches that are shorter than `min_stretch` are counted but not listed.
+pub fn text(scenario: Scenario, min_stretch: Duration) -> Text {
+  report = Report { scenario, summary: summarize(scenario, timeline_lines) }
+  [report.timeline(), report.sweeps(), report.stretches(min_stretch), report.totals()].join("\n")
+}
+
+fn Report.timeline(self) -> Text {
+  periods = @summary.periods
+  full_scale = periods
+      .map(period => period.meter.mean_watts(period.meter.available))
+      .max_by(watts => watts)
+    else panic("a run has a tick")
+
+  var rows: List<List<Text>> = [["From s", "Available W", "Harvested W", "# harvested, - lost"]]
+  for period in periods {
+    available = period.meter.mean_watts(period.meter.available)
+    harvested = period.meter.mean_watts(period.meter.harvested)
+    rows.push([
+      @time_text(period.start),
+      available.to_fixed(1),
+      harvested.to_fixed(1),
+      bar(harvested, available, full_scale),
+      events(period),
+    ])
+  }
+
+  "Mean power\n" + unicode.format_table(rows, [:right, :right, :right])
+}
+
+fn bar(harvested: F64, available: F64, full_scale: F64) -> Text {
+  if full_scale == 0.0 { return "" }
+  "#".repeat(bar_length(harvested / full_scale)).pad_end(bar_length(available / full_scale), '-')
+}
+
+fn bar_length(share: F64) -> Size {
+  (share * F64(bar_width)).round().to_int(0, bar_width) else panic("no bar is over the full scale")
+}
+
+fn events(period: Period) -> Text {
+  var names = List<Text>()
+  if period.has_sweep { names.push("sweep") }
+  if period.has_local_peak { names.push("local peak") }
+  names.join(", ")
+}
+
+fn Report.sweeps(self) -> Text {
+  grid_size = @scenario.tracker.grid_size()
+  var rows: List<List<Text>> = [["From s", "For s", "Visited", "Best V", "Best W", "Lost Wh"]]
+  for sweep in @summary.sweeps {
+    rows.push([
+      @time_text(sweep.start),
+      @time_text(@length(sweep.meter)),
+      "{sweep.visited}/{grid_size}",
+      "{sweep.best.voltage}",
+      F64(sweep.best.power).to_fixed(1),
+      @energy_text(sweep.meter.lost()),
+    ])
+  }
+
+  "Sweeps, each with its return to the best voltage\n" + number_table(rows)
+}
+
+fn Report.stretches(self, min_stretch: Duration) -> Text {
+  if @summary.stretches.is_empty() { return "The tracker never sat on a local peak.\n" }
+
+  listed = @summary.stretches.filter(stretch => @length(stretch.meter) >= min_stretch)
+  var rows: List<List<Text>> = [
+    ["From s", "For s", "Local V", "Local W", "Global V", "Global W", "Lost Wh"],
+  ]
+
+  for stretch in listed {
+    gap = stretch.widest_gap
+    rows.push([
+      @time_text(stretch.start),
+      @time_text(@length(stretch.meter)),
+      "{gap.local.voltage}",
+      F64(gap.local.power).to_fixed(1),
+      "{gap.global.voltage}",
+      F64(gap.global.power).to_fixed(1),
+      @energy_text(stretch.meter.lost()),
+    ])
+  }
+
+  var text = "Stretches on a local peak, with both peaks when their powers differed most\n"
+  if not listed.is_empty() { text += number_table(rows) }
+  unlisted = @summary.stretches.size - listed.size
+  if unlisted > 0 {
+    text += "Not listed: {unlisted.with_noun("stretch", "stretches")} "
+      + "shorter than {min_stretch}\n"
+  }
+
+  text
+}
+
+fn Report.totals(self) -> Text {
+  total = @summary.total
+  in_sweeps = @summary.sweeps.sum(sweep => sweep.meter.lost())
+  on_local_peaks = @summary.stretches.sum(stretch => stretch.meter.lost())
+  rows = [
+    @total_row("Available", total.available),
+    @total_row("Harvested", total.harvested),
+    @total_row("Lost in sweeps", in_sweeps),
+    @total_row("Lost on local peaks", on_local_peaks),
+    @total_row("Lost in other tracking", total.lost() - in_sweeps - on_local_peaks),
+  ]
+
+  "Energy over {@time_text(@length(total))} s\n"
+    + unicode.format_table(rows, [:left, :right, :right])
+}
+
+fn Report.total_row(self, name: Str, energy: Energy) -> List<Text> {
+  var row: List<Text> = [name, "{@energy_text(energy)} Wh"]
+  available = @summary.total.available
+  if available > 0 {
+    row.push("{(100.0 * F64(energy) / F64(available)).to_fixed(2)}%")
+  }
+
+  row
+}
+
+fn Report.length(self, meter: Meter) -> Duration { @scenario.tick_length * meter.ticks }
+
+fn Report.energy_text(self, energy: Energy) -> Text {
+  watt_hours(energy, @scenario.tick_length).to_fixed(3)
+}
+
+// Times have as many decimal places as the tick does, so that they line up.
+fn Report.time_text(self, time: Duration) -> Text {
+  (_, fraction) = seconds(@scenario.tick_length).text().without_trailing_zeros().cut('.')
+  time.float_seconds().to_fixed(fraction?.size else 0)
+}
+
+fn number_table(rows: [List<Text>]) -> Text {
+  unicode.format_table(rows, List.filled(rows[0].size, unicode.Align.right))
+}
