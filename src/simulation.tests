@@ -62,3 +62,20 @@ test "a tracker that's sweeping or returning isn't sitting on a peak" {
   stuck = samples_of(short_run).filter(sample => sample.local_peak is not none)
   expect not stuck.is_empty() and stuck.all(sample => sample.move is :up | :down)
 }
+
+test "a shadow that stays traps the tracker, until the next sweep frees it" {
+  limits = short_run.tracker.limits
+  sunny = combine(short_run.field.solve_strings([[1000.0, 1000.0, 1000.0, 1000.0]]), limits)
+  shaded = combine(short_run.field.solve_strings([[1000.0, 1000.0, 200.0, 200.0]]), limits)
+  var tracker = Tracker(short_run.tracker), samples = List<Sample>()
+  for tick in 0..200 {
+    samples.push(Sample(100ms * tick, 0.0, tracker, if tick < 50 { sunny } else { shaded }))
+    tracker.advance(samples[tick].harvested)
+  }
+
+  shares = samples.map(sample => F64(sample.harvested) / F64(sample.available.power))
+  expect samples[50..100].all(sample => sample.local_peak is not none)
+  expect shares[50..100].all(share => share < 0.5)
+  expect samples[160..].all(sample => sample.local_peak is none)
+  expect shares[160..].all(share => share > 0.95)
+}

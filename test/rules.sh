@@ -1,0 +1,31 @@
+#!/bin/sh
+# Checks the spec's rules on what the built program, $PROGRAM, prints for the default scenario.
+set -eu
+
+"$PROGRAM" series > series.csv
+"$PROGRAM" series | cmp - series.csv
+"$PROGRAM" report > report.txt
+
+# The limits are 250 V and 750 V, the step is 4 V, and every 600 ticks a sweep visits 26 voltages
+# that are 20 V apart. A tick is 0.1 s.
+awk -F, '
+  function broken(rule) { print "line " NR ": " rule ": " $0; failed = 1; exit 1 }
+  NR == 1 { next }
+  {
+    phase = (NR - 2) % 600
+    if ($4 < 250 || $4 > 750) broken("outside the limits")
+    if (($3 == "sweep") != (phase < 26)) broken("a sweep is off its schedule")
+    if ($3 == "sweep" && $4 != 250 + 20 * phase) broken("a sweep is off its grid")
+    if ($3 != "sweep" && ($4 - last > 4.01 || last - $4 > 4.01)) broken("more than one step")
+    if ($5 > $6) broken("more was harvested than was available")
+    last = $4; harvested += $5; available += $6; stuck += ($8 != "")
+  }
+  END {
+    if (failed) exit 1
+    if (NR != 6001 || stuck == 0) broken("expected 6000 ticks, with some on a local peak")
+    printf "Available %.3f\nHarvested %.3f\n", available / 36000, harvested / 36000 > "energy"
+  }
+' series.csv
+
+# The report has the same energy as the series.
+awk '/^(Available|Harvested) .* Wh/ { print $1, $2 }' report.txt | diff energy -
