@@ -18,3 +18,26 @@
 5. A string's curve obeys the diode equation, with shaded modules bypassed.
 6. The tracker is only said to sit on a local peak when there's a higher peak elsewhere.
 7. The same options always give the same output.
+
+## Other rules
+- Cells are at 25 °C, and have no reverse breakdown. The sun doesn't move, and rows don't shade each
+  other.
+- A module's light is even, so its bypass diodes conduct together, each with a fixed drop. Their
+  number only sets the voltage that a bypassed module costs. With none, it's never bypassed.
+- Each string has an ideal blocking diode, so a shaded string never draws current from the others.
+- Rows run from west to east, and string 1 is the southernmost.
+- Clouds keep their shapes as they move, so with no wind the shadows stand still. The cloud cover is
+  a share of all the ground, and a short run may see more or less of it.
+- Voltages are multiples of 0.1 V, and powers are rounded to 1 mW. The inverter reaches its command
+  at once, and measures power exactly.
+- The first sweep starts at time 0. A sweep visits one voltage a tick, upward from the lower limit,
+  so it only visits the upper limit if that's on the grid. The lowest voltage wins a tie.
+- The sweep interval has to be longer than a sweep. The next sweep interrupts a return that isn't
+  finished, and the end of the run cuts either short.
+- The duration and the sweep interval have to be whole numbers of ticks.
+- The tracker takes a shorter step to land on a limit or on the sweep's best voltage. It turns back
+  at a limit, and otherwise goes down while it measures no power.
+- A limit counts as a local peak if the power rises toward it. Zero power never does.
+- The report lists only the stretches that last `--min-stretch`, which is 1 s by default. Its totals
+  and `series` include the shorter ones.
+- The options' ranges are far wider than real equipment needs, and keep the arithmetic finite.
