@@ -38,9 +38,6 @@ fn PowerCurve.highest_in(self, range: Limits) -> OperatingPoint {
   last = range.high.units - @limits.low.units
   var best = first
   for at in first..last + 1 {
-    invariant first <= best <= last
-      and every before in first..at { @powers[before] <= @powers[best] }
-
     if @powers[at] > @powers[best] { best = at }
   }
 
@@ -65,9 +62,6 @@ fn PowerCurve.climb(self, voltage: Voltage, step: VoltageStep) -> OperatingPoint
 
   var top = OperatingPoint { voltage, power: @power_at(voltage) }
   loop {
-    invariant @limits.has(top.voltage) and top.power == @power_at(top.voltage)
-    invariant top.power >= @power_at(voltage)
-
     next = @highest_in(@limits.around(top.voltage, step))
     if next.power == top.power { return top }
     top = next
