@@ -49,6 +49,22 @@ test "report gives no percentages of nothing" with scenarios {
   })
 }
 
+test "report leaves fractions out of its times if the tick has none" with scenarios {
+  with_tool(() => {
+    expect run_command("report --sunlight 0 --tick 1s --duration 2s").stdout
+      .contains("Energy over 2 s\n")
+  })
+}
+
+test "series names the local peak while the tracker is on it" with scenarios {
+  with_tool(() => {
+    rows = run_command("series {stuck_run}").stdout.lines()[1..].map(line => "{line}")
+    stuck = rows.filter(row => not row.ends_with(","))
+    expect stuck.size == 28 and stuck[0].starts_with("46.000,")
+    expect stuck.any(row => row.ends_with(",91.3,138.0"))
+  })
+}
+
 test "series prints a row for each tick" with scenarios {
   with_tool(() => {
     expect run_command(

@@ -10,6 +10,7 @@ pub type PowerCurve { pub readonly limits: Limits, powers: List<Power> }
 pub fn PowerCurve.new(limits: Limits, take powers: List<Power>) -> PowerCurve {
   require powers.size == limits.high.units - limits.low.units + 1
   claim result.limits == limits
+  claim every at, power in old powers { result.power_at(limits.low + Volts.units(at)) == power }
 
   PowerCurve { limits, powers }
 }

@@ -28,6 +28,9 @@ pub fn Limits.voltages(self) -> List<Volts> {
 // The part of the limits that's within `reach` of a voltage.
 pub fn Limits.around(self, voltage: Voltage, reach: Volts) -> Limits {
   require @has(voltage), reach >= 0
+  claim every other: Voltage {
+    result.has(other) == (@low <= other <= @high and -reach <= other - voltage <= reach)
+  }
 
   Limits { low: voltage - min(reach, voltage - @low), high: voltage + min(reach, @high - voltage) }
 }

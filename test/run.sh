@@ -12,3 +12,11 @@ code=0
 "$PROGRAM" curve --rows 0 2> error || code=$?
 test "$code" -eq 2
 grep -q -- --rows error
+
+# Output that's lost is an error. Not every system has this device.
+if [ -w /dev/full ]; then
+  code=0
+  "$PROGRAM" curve > /dev/full 2> error || code=$?
+  test "$code" -eq 1
+  grep -q 'the output is incomplete' error
+fi
