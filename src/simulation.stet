@@ -35,6 +35,7 @@ pub fn Sample.new(
   curve: PowerCurve,
 ) -> Sample {
   require curve.limits == tracker.settings.limits
+  claim result.time == time
   claim result.move == tracker.move and result.voltage == tracker.voltage
   claim result.harvested == curve.power_at(tracker.voltage)
   claim curve.is_highest(result.available, curve.limits)
@@ -58,6 +59,8 @@ pub fn Sample.new(
 data Conditions { time: Elapsed, mean_light: Irradiance, curve: PowerCurve }
 
 fn Scenario.conditions(self, sky: Sky, tick: Int) -> Conditions {
+  claim result.time == @tick_length * tick
+
   time = @tick_length * tick
   lights = @field.lights(sky, time)
   Conditions {
@@ -72,14 +75,62 @@ const batch_size = 64
 
 // Passes each tick's sample to `record`, in order.
 pub fn run<E>(scenario: Scenario, record: fn(Sample) fails E) {
+  spec settings = scenario.tracker
+
+  // There's one sample for each tick, in order.
+  claim if succeeds { deliver.calls.size == scenario.ticks }
+  claim before deliver(sample, _) { sample.time == scenario.tick_length * deliver.calls.size }
+
+  // The commands keep the tracker's rules, from the first tick to the last.
+  claim before deliver(sample, _) {
+    settings.limits.low <= sample.voltage <= settings.limits.high
+  }
+
+  claim before deliver(sample, _) {
+    settings.is_on_schedule(deliver.calls.size, sample.move, sample.voltage)
+  }
+
+  claim before deliver(sample, _) {
+    sample.move is :sweep
+      or (last deliver(previous, _) returned _
+        and -settings.step <= sample.voltage - previous.voltage <= settings.step)
+  }
+
+  // Its powers are on that tick's curve.
+  claim before deliver(sample, _) {
+    curve = scenario.conditions(Sky(scenario.weather), deliver.calls.size).curve
+    curve.is_highest(sample.available, settings.limits)
+      and sample.harvested == curve.power_at(sample.voltage)
+  }
+
+  // The tracker measures what the field gave it.
+  claim before Tracker.advance(_, power) {
+    last Sample.new returned sample and power == sample.harvested
+  }
+
   sky = Sky(scenario.weather)
   var tracker = Tracker(scenario.tracker)
   for first in 0..scenario.ticks by batch_size {
+    invariant tracker.settings == settings and tracker.tick == first
+    invariant deliver.calls.size == tracker.tick
+    invariant tracker.move is :sweep
+      or (last deliver(previous, _) returned _
+        and -settings.step <= tracker.voltage - previous.voltage <= settings.step)
+
     count = min(batch_size, scenario.ticks - first)
-    for conditions in parallel.filled_by(count, at => scenario.conditions(sky, first + at)) {
+    for at, conditions in parallel.filled_by(count, at => scenario.conditions(sky, first + at)) {
+      invariant tracker.settings == settings and tracker.tick == first + at
+      invariant deliver.calls.size == tracker.tick
+      invariant tracker.move is :sweep
+        or (last deliver(previous, _) returned _
+          and -settings.step <= tracker.voltage - previous.voltage <= settings.step)
+
       sample = Sample(conditions.time, conditions.mean_light, tracker, conditions.curve)
       tracker.advance(sample.harvested)
-      record(sample)
+      deliver(sample, record)
     }
   }
 }
+
+// A claim can't name the calls of a parameter, so `run` makes them all through this.
+fn deliver<E>(sample: Sample, record: fn(Sample) fails E) { record(sample) }

@@ -79,3 +79,31 @@ test "a shadow that stays traps the tracker, until the next sweep frees it" {
   expect samples[160..].all(sample => sample.local_peak is none)
   expect shares[160..].all(share => share > 0.95)
 }
+
+test "a long run is one tracker's, which keeps its schedule and its step to the end" {
+  settings = Settings {
+    limits: Limits { low: 30, high: 31 },
+    step: 0.1,
+    grid_step: 0.4,
+    sweep_interval: 37,
+  }
+
+  field = Field { ..short_run.field, rows: 1, modules_per_string: 1 }
+  samples = samples_of(Scenario { ..short_run, field, tracker: settings, ticks: 10_000 })
+  expect samples.size == 10_000
+
+  var tracker = Tracker(settings)
+  for tick, sample in samples {
+    expect (sample.time, sample.move, sample.voltage)
+      == (100ms * tick, tracker.move, tracker.voltage)
+    tracker.advance(sample.harvested)
+  }
+
+  for cycle in samples.chunks(37) {
+    expect cycle[..3].map(sample => sample.voltage) == [30.0, 30.4, 30.8]
+    for at in 3..cycle.size {
+      expect cycle[at].move is not :sweep
+      expect -0.1 <= cycle[at].voltage - cycle[at - 1].voltage <= 0.1
+    }
+  }
+}

@@ -31,6 +31,7 @@ pub type Summary {
 // Runs the scenario, and divides it into at most `max_periods` periods.
 pub fn summarize(scenario: Scenario, max_periods: Int) -> Summary {
   require max_periods > 0
+  claim result.total.ticks == scenario.ticks
 
   var summary = Summary {
     sweep_interval: scenario.tracker.sweep_interval,

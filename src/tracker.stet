@@ -28,6 +28,13 @@ pub table Move | label: Str | is_tracking: Bool {
   hold         | "hold"     | true
 }
 
+// A sweep starts at every interval, and climbs the grid by one voltage a tick.
+pub spec fn Settings.is_on_schedule(self, tick: Int, move: Move, voltage: Voltage) -> Bool {
+  phase = tick % @sweep_interval
+  (move is :sweep) == (phase < @grid_size())
+    and if move is :sweep { voltage == @limits.low + @grid_step * phase }
+}
+
 // The tracker during one tick. The ticks are numbered from 0.
 pub type Tracker {
   pub readonly settings: Settings,
@@ -40,12 +47,7 @@ pub type Tracker {
   claim @tick >= 0
   claim @settings.limits.low <= @voltage <= @settings.limits.high
   claim @settings.limits.has(@best.voltage)
-
-  // A sweep starts at every interval, and climbs the grid by one voltage a tick.
-  claim (@move is :sweep) == (@tick % @settings.sweep_interval < @settings.grid_size())
-  claim if @move is :sweep {
-    @voltage == @settings.limits.low + @settings.grid_step * (@tick % @settings.sweep_interval)
-  }
+  claim @settings.is_on_schedule(@tick, @move, @voltage)
 
 pub fn Tracker.new(settings: Settings) -> Tracker {
   claim result.settings == settings and result.tick == 0
@@ -104,30 +106,38 @@ spec fn is_on_grid(settings: Settings, voltage: Voltage) -> Bool {
     and (voltage.units - settings.limits.low.units) % settings.grid_step.units == 0
 }
 
-// Which sweep a tick belongs to or follows, counting from 0.
-spec fn sweep_number(tracker: Tracker) -> Int { tracker.tick / tracker.settings.sweep_interval }
+// These show that keeping to the schedule, as every tracker and every run does, visits each grid
+// voltage exactly once in each interval.
+pub proof fn a_sweep_stays_on_the_grid(settings: Settings, tick: Int, voltage: Voltage) {
+  require tick >= 0, settings.is_on_schedule(tick, :sweep, voltage)
 
-pub proof fn a_sweep_stays_on_the_grid(tracker: Tracker) {
-  require tracker.move is :sweep
-
-  claim is_on_grid(tracker.settings, tracker.voltage)
+  claim is_on_grid(settings, voltage)
 }
 
-pub proof fn a_sweep_visits_no_voltage_twice(first: Tracker, second: Tracker) {
-  require first.settings == second.settings, sweep_number(first) == sweep_number(second)
-  require first.move is :sweep, second.move is :sweep, first.tick != second.tick
+pub proof fn a_sweep_visits_no_voltage_twice(
+  settings: Settings,
+  first: Int,
+  second: Int,
+  voltage: Voltage,
+) {
+  require 0 <= first < second
+  require settings.is_on_schedule(first, :sweep, voltage)
+  require settings.is_on_schedule(second, :sweep, voltage)
 
-  claim first.voltage != second.voltage
+  claim first / settings.sweep_interval != second / settings.sweep_interval
 }
 
 // For each grid voltage, every interval has a tick at which the tracker is sweeping there.
-pub proof fn a_sweep_misses_no_voltage(tracker: Tracker, voltage: Voltage) {
-  require is_on_grid(tracker.settings, voltage)
+pub proof fn a_sweep_misses_no_voltage(
+  settings: Settings,
+  wanted: Voltage,
+  tick: Int,
+  move: Move,
+  voltage: Voltage,
+) {
+  require is_on_grid(settings, wanted), settings.is_on_schedule(tick, move, voltage)
 
-  spec settings = tracker.settings
-  spec phase = (voltage.units - settings.limits.low.units) / settings.grid_step.units
+  spec phase = (wanted.units - settings.limits.low.units) / settings.grid_step.units
   claim 0 <= phase < settings.sweep_interval
-  claim if tracker.tick % settings.sweep_interval == phase {
-    tracker.move is :sweep and tracker.voltage == voltage
-  }
+  claim if tick % settings.sweep_interval == phase { move is :sweep and voltage == wanted }
 }
