@@ -24,6 +24,7 @@ pub type Sample {
   pub readonly harvested: Power,
   pub readonly available: OperatingPoint,
   pub readonly local_peak: OperatingPoint?,  // the one that the tracker is sitting on
+  pub readonly sweep_best: OperatingPoint,   // the best that the latest sweep has measured so far
 }
   claim @harvested <= @available.power
   claim if @local_peak is some(peak) { peak.power < @available.power }
@@ -39,19 +40,22 @@ pub fn Sample.new(
   claim result.move == tracker.move and result.voltage == tracker.voltage
   claim result.harvested == curve.power_at(tracker.voltage)
   claim curve.is_highest(result.available, curve.limits)
+  claim result.sweep_best == tracker.sweep_best(result.harvested)
 
+  harvested = curve.power_at(tracker.voltage)
   Sample {
     time,
     mean_light,
     move: tracker.move,
     voltage: tracker.voltage,
-    harvested: curve.power_at(tracker.voltage),
+    harvested,
     available: curve.global_peak(),
     local_peak: if tracker.move.is_tracking {
       curve.local_peak_at(tracker.voltage, tracker.settings.step)
     } else {
       none
     },
+    sweep_best: tracker.sweep_best(harvested),
   }
 }
 

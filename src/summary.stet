@@ -67,17 +67,16 @@ fn Summary.add_to_period(edit self, sample: Sample) {
 }
 
 fn Summary.add_to_sweep(edit self, sample: Sample) {
-  point = OperatingPoint { voltage: sample.voltage, power: sample.harvested }
+  claim @sweeps[@sweeps.size - 1].best == sample.sweep_best
+
   if @total.ticks % @sweep_interval == 0 {
-    @sweeps.push(Sweep { start: sample.time, visited: 0, best: point, meter: Meter() })
+    @sweeps.push(Sweep { start: sample.time, visited: 0, best: sample.sweep_best, meter: Meter() })
   }
 
   edit sweep = @sweeps[@sweeps.size - 1]
   sweep.meter.add(sample)
-  if sample.move is :sweep {
-    sweep.visited += 1
-    if point.power > sweep.best.power { sweep.best = point }
-  }
+  sweep.best = sample.sweep_best
+  if sample.move is :sweep { sweep.visited += 1 }
 }
 
 fn Summary.add_to_stretch(edit self, sample: Sample, peak: OperatingPoint) {

@@ -1,4 +1,5 @@
 import ./samples { samples_of, short_run }
+import ./sky { Weather }
 
 fn expect_meter(meter: Meter, samples: [Sample]) {
   expect meter.ticks == samples.size
@@ -21,13 +22,20 @@ test "the total and the periods cover every tick once" {
 }
 
 test "each sweep is listed with the voltage that the tracker returned to" {
-  samples = samples_of(short_run)
-  sweeps = summarize(short_run, 1).sweeps
+  // In the dark, all the voltages tie.
+  weather = Weather { ..short_run.weather, sunlight: each(1000.0, 0.0) }
+  scenario = Scenario { ..short_run, weather }
+  samples = samples_of(scenario)
+  sweeps = summarize(scenario, 1).sweeps
   expect sweeps.map(sweep => (sweep.start, sweep.visited)) == [(0s, 13), (10s, 13), (20s, 13)]
   for at, cycle in samples.chunks(100).list() {
     away = cycle.filter(sample => sample.move is :sweep | :returning)
     expect_meter(sweeps[at].meter, away)
     expect sweeps[at].best.voltage == away[away.size - 1].voltage
+
+    most = cycle[..13].map(sample => sample.harvested).max()
+    first = cycle.first_where(sample => sample.harvested == most) else panic("a sweep has a tick")
+    expect sweeps[at].best == OperatingPoint { voltage: first.voltage, power: first.harvested }
   }
 }
 

@@ -41,47 +41,95 @@ pub type Tracker {
   pub readonly tick: Int,
   pub readonly voltage: Voltage,
   pub readonly move: Move,
-  best: OperatingPoint,  // the best that the latest sweep has measured
+  best: OperatingPoint,  // the best that the latest sweep measured before this tick
   previous_power: Power,
+  swept: ProofOnly<List<OperatingPoint>>,  // all that it measured before this tick
 }
   claim @tick >= 0
   claim @settings.limits.low <= @voltage <= @settings.limits.high
   claim @settings.limits.has(@best.voltage)
   claim @settings.is_on_schedule(@tick, @move, @voltage)
+  claim @swept.size == min(@tick % @settings.sweep_interval, @settings.grid_size())
+  claim @swept.size == 0 or is_best_of(@best, @swept)
+  claim if @move is :sweep and @swept.size > 0 { @best.voltage < @voltage }
+
+// Whether it's the point with the most power, where the lowest voltage wins a tie.
+pub spec fn is_best_of(best: OperatingPoint, points: [OperatingPoint]) -> Bool {
+  points.has(best) and every point in points {
+    point.power < best.power or (point.power == best.power and point.voltage >= best.voltage)
+  }
+}
 
 pub fn Tracker.new(settings: Settings) -> Tracker {
   claim result.settings == settings and result.tick == 0
 
   voltage = settings.limits.low
   best = OperatingPoint { voltage, power: 0 }
-  Tracker { settings, tick: 0, voltage, move: :sweep, best, previous_power: 0 }
+  Tracker {
+    settings,
+    tick: 0,
+    voltage,
+    move: :sweep,
+    best,
+    previous_power: 0,
+    swept: proof_only([]),
+  }
+}
+
+// The best point of the latest sweep, once `power` has been measured during this tick.
+pub fn Tracker.sweep_best(self, power: Power) -> OperatingPoint {
+  claim is_best_of(result, @swept_with(power))
+
+  if @move is :sweep and (@tick % @settings.sweep_interval == 0 or power > @best.power) {
+    OperatingPoint { voltage: @voltage, power }
+  } else {
+    @best
+  }
+}
+
+spec fn Tracker.swept_with(self, power: Power) -> [OperatingPoint] {
+  if @move is :sweep { @swept + [OperatingPoint { voltage: @voltage, power }] } else { @swept }
 }
 
 // Takes the power that was measured during this tick, and chooses the voltage for the next.
 pub fn Tracker.advance(edit self, power: Power) {
   claim @settings == old @settings and @tick == old @tick + 1
   claim if @move is not :sweep { -@settings.step <= @voltage - old @voltage <= @settings.step }
+  claim @swept
+    == if @tick % @settings.sweep_interval == 0 { [] } else { (old self).swept_with(power) }
 
-  if @move is :sweep and (@tick % @settings.sweep_interval == 0 or power > @best.power) {
-    @best = OperatingPoint { voltage: @voltage, power }
+  // After a sweep it returns until it's at the best voltage, and gets a whole step nearer each
+  // tick.
+  spec goal = (old self).sweep_best(power).voltage
+  claim if @move is not :sweep {
+    (@move is :returning) == (old @move is :sweep | :returning and old @voltage != goal)
   }
 
-  (move, voltage) = @next_command(power)
+  claim if @move is :returning {
+    (goal - @voltage).units.abs()
+      == max((goal - old @voltage).units.abs() - @settings.step.units, 0)
+  }
+
+  best = @sweep_best(power)
+  (move, voltage) = @next_command(power, best.voltage)
+  @swept =
+    proof_only(if (@tick + 1) % @settings.sweep_interval == 0 { [] } else { @swept_with(power) })
   @tick += 1
   @move = move
   @voltage = voltage
+  @best = best
   @previous_power = power
 }
 
-fn Tracker.next_command(self, power: Power) -> (Move, Voltage) {
+fn Tracker.next_command(self, power: Power, best_voltage: Voltage) -> (Move, Voltage) {
   phase = (@tick + 1) % @settings.sweep_interval
   if phase < @settings.grid_size() {
     return (:sweep, @settings.limits.low + @settings.grid_step * phase)
   }
 
   reach = @settings.limits.around(@voltage, @settings.step)
-  if @move is :sweep | :returning and @voltage != @best.voltage {
-    return (:returning, max(reach.low, min(@best.voltage, reach.high)))
+  if @move is :sweep | :returning and @voltage != best_voltage {
+    return (:returning, max(reach.low, min(best_voltage, reach.high)))
   }
 
   if reach.low == reach.high { return (:hold, @voltage) }

@@ -41,6 +41,11 @@ test "it stays on a peak that's been overtaken, until a sweep finds the higher o
   expect history[62..].all(tracker => 20 <= tracker.voltage <= 24)
 }
 
+test "the lowest voltage wins a tie in a sweep" {
+  history = follow(settings, 40, (_, voltage) => max(hill(voltage, 20, 80), hill(voltage, 40, 80)))
+  expect commands(history[18..21]) == "return 22.0, return 20.0, up 22.0"
+}
+
 test "a sweep forgets what the one before it measured" {
   history = follow(settings, 80, (tick, voltage) => {
     if tick < 40 {
