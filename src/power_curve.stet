@@ -52,7 +52,7 @@ pub fn PowerCurve.global_peak(self) -> OperatingPoint {
 }
 
 // A peak has no higher ground within one step. A tracker would walk over any smaller ripple.
-spec fn PowerCurve.is_peak(self, point: OperatingPoint, step: VoltageStep) -> Bool {
+pub spec fn PowerCurve.is_peak(self, point: OperatingPoint, step: VoltageStep) -> Bool {
   @limits.has(point.voltage) and @is_highest(point, @limits.around(point.voltage, step))
 }
 
@@ -60,6 +60,9 @@ spec fn PowerCurve.is_peak(self, point: OperatingPoint, step: VoltageStep) -> Bo
 fn PowerCurve.climb(self, voltage: Voltage, step: VoltageStep) -> OperatingPoint {
   require @limits.has(voltage)
   claim @is_peak(result, step) and result.power >= @power_at(voltage)
+  claim every start: OperatingPoint {
+    if start.voltage == voltage and @is_peak(start, step) { result == start }
+  }
 
   var top = OperatingPoint { voltage, power: @power_at(voltage) }
   loop {
@@ -80,6 +83,18 @@ pub fn PowerCurve.local_peak_at(self, voltage: Voltage, step: VoltageStep) -> Op
   claim if result is some(peak) {
     any other: Voltage {
       @limits.has(other) and peak.power * 100 < @power_at(other) * 99
+    }
+  }
+
+  // A tracker that's on top of such a peak is never overlooked.
+  claim every here: OperatingPoint {
+    every other: Voltage {
+      if here.voltage == voltage
+          and @is_peak(here, step)
+          and @limits.has(other)
+          and 0 < here.power * 100 < @power_at(other) * 99 {
+        result == here
+      }
     }
   }
 

@@ -27,7 +27,11 @@ pub type Sample {
   pub readonly sweep_best: OperatingPoint,   // the best that the latest sweep has measured so far
 }
   claim @harvested <= @available.power
-  claim if @local_peak is some(peak) { peak.power < @available.power }
+  claim if @local_peak is some(peak) {
+    @move is :up | :down | :hold
+      and @harvested <= peak.power
+      and peak.power * 100 < @available.power * 99
+  }
 
 pub fn Sample.new(
   time: Elapsed,
@@ -41,6 +45,10 @@ pub fn Sample.new(
   claim result.harvested == curve.power_at(tracker.voltage)
   claim curve.is_highest(result.available, curve.limits)
   claim result.sweep_best == tracker.sweep_best(result.harvested)
+  claim if result.local_peak is some(peak) { curve.is_peak(peak, tracker.settings.step) }
+  claim if tracker.move is :up | :down | :hold {
+    result.local_peak == curve.local_peak_at(tracker.voltage, tracker.settings.step)
+  }
 
   harvested = curve.power_at(tracker.voltage)
   Sample {
@@ -100,11 +108,12 @@ pub fn run<E>(scenario: Scenario, record: fn(Sample) fails E) {
         and -settings.step <= sample.voltage - previous.voltage <= settings.step)
   }
 
-  // Its powers are on that tick's curve.
+  // Its powers and its peaks are on that tick's curve.
   claim before deliver(sample, _) {
     curve = scenario.conditions(Sky(scenario.weather), deliver.calls.size).curve
     curve.is_highest(sample.available, settings.limits)
       and sample.harvested == curve.power_at(sample.voltage)
+      and if sample.local_peak is some(peak) { curve.is_peak(peak, settings.step) }
   }
 
   // The tracker measures what the field gave it.
