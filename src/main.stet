@@ -3,10 +3,16 @@ import cli
 import io
 import ./options { Options }
 import ./report
+import ./simulation
 import ./sky { Sky }
 import ./tables
 
-fn run(options: Options, write: fn([u8]) fails io.Error) {
+// It uses no port, so what it writes can only depend on the options.
+fn run(options: Options, write: fn([u8]) fails io.Error) uses nothing {
+  // Whatever is simulated is what the options describe.
+  claim before simulation.run(scenario, _) { options.describes(scenario) }
+  claim before Sky.new(weather) { options.describes_weather(weather) }
+
   match options.command {
     :report(chosen) => write(report.text(options.scenario(), chosen.min_stretch))
     :series => tables.write_series(options.scenario(), write)

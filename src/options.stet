@@ -83,7 +83,51 @@ pub Options is cli.Cli {
   command as "COMMAND"
 }
 
+// Whether every option about the field has its place there.
+pub spec fn Options.describes_field(self, field: Field) -> Bool {
+  module = field.module
+  cell = module.cell
+  field.rows == @rows
+    and field.modules_per_string == @modules
+    and field.row_pitch == @row_pitch
+    and field.module_pitch == @module_pitch
+    and module.cells == @cells
+    and module.bypass_diodes == @bypass_diodes
+    and module.diode_drop == @diode_drop
+    and cell.photocurrent == @photocurrent
+    and cell.saturation_current == @saturation_current
+    and cell.ideality == @ideality
+    and cell.series_resistance == @series_resistance
+    and cell.shunt_resistance == @shunt_resistance
+}
+
+pub spec fn Options.describes_weather(self, weather: Weather) -> Bool {
+  weather.sunlight == @sunlight
+    and weather.shade_light == @shade_light
+    and weather.cloud_cover == @cloud_cover
+    and weather.cloud_size == @cloud_size
+    and weather.cloud_edge == @cloud_edge
+    and weather.wind_speed == @wind_speed
+    and weather.wind_from == @wind_from
+    and weather.seed == @seed
+}
+
+pub spec fn Options.describes(self, scenario: Scenario) -> Bool {
+  settings = scenario.tracker
+  @describes_field(scenario.field)
+    and @describes_weather(scenario.weather)
+    and settings.limits.low == @min_voltage
+    and settings.limits.high == @max_voltage
+    and settings.step == @step
+    and settings.grid_step == @grid_step
+    and scenario.tick_length == @tick
+    and settings.sweep_interval * @tick.micros() == @sweep_interval.micros()
+    and scenario.ticks * @tick.micros() == @duration.micros()
+}
+
 pub fn Options.field(self) -> Field {
+  claim @describes_field(result)
+
   cell = Cell {
     photocurrent: @photocurrent,
     saturation_current: @saturation_current,
@@ -102,6 +146,8 @@ pub fn Options.field(self) -> Field {
 }
 
 pub fn Options.weather(self) -> Weather {
+  claim @describes_weather(result)
+
   Weather {
     sunlight: @sunlight,
     shade_light: @shade_light,
@@ -118,6 +164,16 @@ pub fn Options.limits(self) -> Limits { Limits { low: @min_voltage, high: @max_v
 
 // Fails if the options that time a run don't fit together. A single curve doesn't depend on them.
 pub fn Options.scenario(self) -> Scenario {
+  claim if succeeds { @describes(result) }
+
+  // A sweep takes a tick for each voltage of its grid, and has to leave one more.
+  spec tick = @tick.micros()
+  spec grid_gaps = (@max_voltage - @min_voltage).units / @grid_step.units
+  claim succeeds
+    == (@duration.micros() % tick == 0
+      and @sweep_interval.micros() % tick == 0
+      and @sweep_interval.micros() / tick >= grid_gaps + 2)
+
   ticks = @whole_ticks(@duration) else fail invalid("--duration isn't a multiple of --tick")
   sweep_interval =
     @whole_ticks(@sweep_interval) else fail invalid("--sweep-interval isn't a multiple of --tick")
