@@ -1,5 +1,9 @@
 // These tests run the real main on a simulated machine.
 import server/scenarios { CommandResult, run_command, start_command }
+import ./cell { Cell }
+import ./model
+import ./sky { Weather }
+import ./strings { Module }
 
 fn with_tool(scene: fn()) { scenarios.run(main, autostart: false, scene) }
 
@@ -81,6 +85,94 @@ test "series prints a row for each tick" with scenarios {
 
           """,
       }
+  })
+}
+
+// No option has its default here. Shadows' edges cross the field, so each string has its own curve.
+const unusual_run = "--rows 3 --modules 4 --row-pitch 4 --module-pitch 2.2 "
+  + "--cells 36 --bypass-diodes 2 --diode-drop 0.8 --photocurrent 6 --saturation-current 5e-8 "
+  + "--ideality 1.3 --series-resistance 0.008 --shunt-resistance 3 "
+  + "--sunlight 900 --shade-light 0.15 --cloud-cover 0.55 --cloud-size 25 --cloud-edge 4 "
+  + "--wind-speed 0.7 --wind-from 200 --seed 4 --min-voltage 12 --max-voltage 85 "
+  + "--step 2.5 --grid-step 9 --sweep-interval 10s --tick 250ms --duration 25s"
+
+const unusual_module = Module {
+  cell: Cell {
+    photocurrent: 6.0,
+    saturation_current: 5e-8,
+    ideality: 1.3,
+    series_resistance: 0.008,
+    shunt_resistance: 3.0,
+  },
+  cells: 36,
+  bypass_diodes: 2,
+  diode_drop: 0.8,
+}
+
+const unusual_weather = Weather {
+  sunlight: 900.0,
+  shade_light: 0.15,
+  cloud_cover: 0.55,
+  cloud_size: 25.0,
+  cloud_edge: 4.0,
+  wind_speed: 0.7,
+  wind_from: 200.0,
+  seed: 4,
+}
+
+// The light on that run's modules, by rows from the south.
+fn unusual_lights(sky: Sky, time: Duration) -> List<List<F64>> {
+  [0.0, 4.0, 8.0].map(north => [0.0, 2.2, 4.4, 6.6].map(east => sky.light_at(east, north, time)))
+}
+
+fn unusual_currents(lights: [List<F64>], volts: F64) -> List<F64> {
+  lights.map(row => model.string_current(unusual_module, row, volts))
+}
+
+// How far a string's current may be from the model's: 0.01% of the photocurrent in full sun.
+const amp_tolerance = 1e-4 * 6.0 * 0.9
+
+fn number(cell: Str) -> F64 { cell.to_float() else panic("{cell} isn't a number") }
+
+// The cells of each row below the header.
+fn csv_rows(text: Str) -> List<List<Text>> {
+  text.lines()[1..].map(line => line.split(',').map(cell => "{cell}"))
+}
+
+test "curve prints the model's current for each string, at the chosen time" with scenarios {
+  with_tool(() => {
+    (option, time) = each(("", 0s), ("--at 7500ms", 7500ms))
+    lights = unusual_lights(Sky(unusual_weather), time)
+    rows = csv_rows(run_command("curve {unusual_run} {option}").stdout)
+    expect rows.size == 731
+    for at in 0..rows.size by 73 {
+      row = rows[at].map(cell => number(cell))
+      volts = 12.0 + F64(at) / 10.0
+      currents = unusual_currents(lights, volts)
+      expect row.size == 5 and row[0].is_near(volts, 1e-9)
+      expect row[1].is_near(volts * currents.sum(), volts * 3.0 * amp_tolerance)
+      for string, current in currents { expect row[2 + string].is_near(current, amp_tolerance) }
+    }
+  })
+}
+
+test "series prints the mean light on all the modules, and the model's powers" with scenarios {
+  with_tool(() => {
+    sky = Sky(unusual_weather)
+    rows = csv_rows(run_command("series {unusual_run}").stdout)
+    expect rows.size == 100
+    for tick, row in rows {
+      lights = unusual_lights(sky, 250ms * tick)
+      expect number(row[0]) == 0.25 * F64(tick)
+      expect number(row[1]).is_near(lights.sum(string => string.sum()) / 12.0, 0.05)
+
+      // The model is slow.
+      if tick % 11 != 0 { continue }
+      for (volts, watts) in [(number(row[3]), number(row[4])), (number(row[6]), number(row[5]))] {
+        expected = volts * unusual_currents(lights, volts).sum()
+        expect watts.is_near(expected, volts * 3.0 * amp_tolerance)
+      }
+    }
   })
 }
 
