@@ -18,12 +18,17 @@ pub data Field {
 
 // The light on each module of each row.
 pub fn Field.lights(self, sky: Sky, time: Elapsed) -> List<List<Irradiance>> {
+  claim result.size == @rows and every row in result { row.size == @modules_per_string }
+
   List.filled_by(@rows, row => List.filled_by(@modules_per_string, place => {
     sky.light_at(F64(place) * @module_pitch, F64(row) * @row_pitch, time)
   }))
 }
 
 pub fn Field.solve_strings(self, lights: [List<Irradiance>]) -> List<StringCurve> {
+  claim result.size == lights.size
+  claim every at, row in lights { identical(result[at], StringCurve(@module, row)) }
+
   lights.map(row => StringCurve(@module, row))
 }
 

@@ -39,3 +39,15 @@ test "the field's power matches the model's strings in parallel" {
     expect F64(curve.power_at(Voltage(whole_volts))).is_near(expected, 0.001 * volts + 0.001)
   }
 }
+
+test "every module of every string counts in a large field" {
+  // Each row is dimmer than the one before it, and has more of its east end in the shade.
+  lights = List.filled_by(25, row => List.filled_by(32, place => {
+    if place + row < 31 { 1000.0 - 10.0 * F64(row) } else { 300.0 }
+  }))
+
+  field = Field { ..small_field, rows: 25, modules_per_string: 32 }
+  curve = combine(field.solve_strings(lights), Limits { low: 600, high: 600 })
+  expected = 600.0 * lights.sum(row => model.string_current(panel, row, 600.0))
+  expect F64(curve.power_at(600)).is_near(expected, 600.0 * 25.0 * 0.0009)
+}

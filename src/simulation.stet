@@ -72,6 +72,7 @@ data Conditions { time: Elapsed, mean_light: Irradiance, curve: PowerCurve }
 
 fn Scenario.conditions(self, sky: Sky, tick: Int) -> Conditions {
   claim result.time == @tick_length * tick
+  claim before Field.lights(_, _, time) { time == @tick_length * tick }
 
   time = @tick_length * tick
   lights = @field.lights(sky, time)

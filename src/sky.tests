@@ -41,6 +41,18 @@ test "shadows travel downwind at the wind's speed" {
   }
 }
 
+test "shadows keep the wind's speed and bearing between the compass points" {
+  // In 4 s they move 10 m, which is 5 m along one axis and 8.66 m along the other.
+  far = 75.0.sqrt()
+  (wind_from, east, north) =
+    each((30.0, -5.0, -far), (120.0, -far, 5.0), (210.0, 5.0, far), (300.0, far, -5.0))
+  sky = Sky(Weather { ..cumulus, wind_from, wind_speed: 2.5 })
+  for at in 0..500 {
+    start = F64(at) * 3.0
+    expect sky.light_at(start + east, north, 4s).is_near(sky.light_at(start, 0.0, 0s), 1e-6)
+  }
+}
+
 test "the seed chooses the clouds" {
   expect transect(cumulus, 100, 20.0) == transect(cumulus, 100, 20.0)
   expect transect(cumulus, 100, 20.0) != transect(Weather { ..cumulus, seed: 2 }, 100, 20.0)
