@@ -36,7 +36,8 @@
   finished, and the end of the run cuts either short.
 - The duration and the sweep interval have to be whole numbers of ticks.
 - The tracker takes a shorter step to land on a limit or on the sweep's best voltage. It turns back
-  at a limit, and otherwise goes down while it measures no power.
+  at a limit, and otherwise goes down while it measures no power. It also turns back if a step
+  leaves the power as it was.
 - A limit counts as a local peak if the power rises toward it. Zero power never does.
 - The report lists only the stretches that last `--min-stretch`, which is 1 s by default. Its totals
   and `series` include the shorter ones.

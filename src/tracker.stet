@@ -98,8 +98,7 @@ pub fn Tracker.advance(edit self, power: Power) {
   claim @swept
     == if @tick % @settings.sweep_interval == 0 { [] } else { (old self).swept_with(power) }
 
-  // After a sweep it returns until it's at the best voltage, and gets a whole step nearer each
-  // tick.
+  // After a sweep it returns to the best voltage, a whole step a tick until it lands there.
   spec goal = (old self).sweep_best(power).voltage
   claim if @move is not :sweep {
     (@move is :returning) == (old @move is :sweep | :returning and old @voltage != goal)
@@ -122,6 +121,19 @@ pub fn Tracker.advance(edit self, power: Power) {
 }
 
 fn Tracker.next_command(self, power: Power, best_voltage: Voltage) -> (Move, Voltage) {
+  spec limits = @settings.limits
+
+  // It moves the way that it says, by a whole step unless a limit is nearer.
+  claim match result.0 {
+    :up => @voltage < result.1 == min(@voltage + @settings.step, limits.high)
+    :down => @voltage > result.1 == max(@voltage - @settings.step, limits.low)
+    :hold => limits.low == limits.high
+    :sweep | :returning => true
+  }
+
+  // It never heads further past open circuit, but it does turn back at the lower limit.
+  claim if result.0 is :up and power == 0 { @voltage == limits.low }
+
   phase = (@tick + 1) % @settings.sweep_interval
   if phase < @settings.grid_size() {
     return (:sweep, @settings.limits.low + @settings.grid_step * phase)

@@ -70,6 +70,19 @@ test "it takes a short step to reach a limit, and stays beside it" {
     == "up 52.0, up 54.0, up 55.0, down 53.0, up 55.0, down 53.0, up 55.0"
 }
 
+test "in the dark it stays beside the lower limit, and it climbs when the light comes" {
+  history =
+    follow(settings, 40, (tick, voltage) => hill(voltage, 16, if tick < 29 { 0 } else { 90 }))
+  expect commands(history[24..34])
+    == "return 10.0, up 12.0, down 10.0, up 12.0, down 10.0, "
+      + "up 12.0, up 14.0, up 16.0, up 18.0, down 16.0"
+}
+
+test "it turns back when a step leaves the power as it was" {
+  history = follow(settings, 20, (_, voltage) => if 25 <= voltage <= 35 { 7 } else { 1 })
+  expect commands(history[14..]) == "return 30.0, up 32.0, down 30.0, up 32.0, down 30.0, up 32.0"
+}
+
 test "it holds if the limits are equal" {
   fixed = Settings { ..settings, limits: Limits { low: 30, high: 30 }, sweep_interval: 3 }
   expect commands(follow(fixed, 4, (_, _) => 5)) == "sweep 30.0, hold 30.0, hold 30.0, sweep 30.0"
