@@ -176,6 +176,106 @@ test "series prints the mean light on all the modules, and the model's powers" w
   })
 }
 
+// A row of `series`.
+data Tick { time: Text, move: Text, volts: Text, harvested: F64, available: F64, peak: Text }
+
+fn unusual_ticks() -> List<Tick> {
+  csv_rows(run_command("series {unusual_run}").stdout).map(row => Tick {
+    time: number(row[0]).to_fixed(2),
+    move: row[2],
+    volts: row[3],
+    harvested: number(row[4]),
+    available: number(row[5]),
+    peak: row[7],
+  })
+}
+
+fn length_text(ticks: [Tick]) -> Text { (0.25 * F64(ticks.size)).to_fixed(2) }
+
+fn watt_hours_text(watts: F64) -> Text { (watts * 0.25 / 3600.0).to_fixed(3) }
+
+fn lost_text(ticks: [Tick]) -> Text {
+  watt_hours_text(ticks.sum(tick => tick.available - tick.harvested))
+}
+
+// The words on each line of one of a report's four parts, after its title.
+fn report_part(report: Str, part: Size) -> List<List<Text>> {
+  report.split_text("\n\n")
+    .list()[part]
+    .lines()[1..]
+    .map(line => line.words().map(word => "{word}"))
+}
+
+test "report's totals are those of the series, whichever stretches it lists" with scenarios {
+  with_tool(() => {
+    ticks = unusual_ticks()
+    report = run_command("report {unusual_run} --min-stretch {each("1ms", "1s", "1h")}").stdout
+    expect report_part(report, 3).map(words => words[words.size - 3]) == [
+      watt_hours_text(ticks.sum(tick => tick.available)),
+      watt_hours_text(ticks.sum(tick => tick.harvested)),
+      lost_text(ticks.filter(tick => tick.move is "sweep" | "return")),
+      lost_text(ticks.filter(tick => tick.peak != "")),
+      lost_text(ticks.filter(tick => tick.move is "up" | "down" and tick.peak == "")),
+    ]
+  })
+}
+
+test "report lists each stretch of the series that lasts --min-stretch" with scenarios {
+  with_tool(() => {
+    stretches =
+      unusual_ticks().chunks_by(tick => tick.peak == "").filter(part => part[0].peak != "")
+    (option, min_ticks) = each(("--min-stretch 1ms", 1), ("", 4), ("--min-stretch 1001ms", 5))
+    long = stretches.filter(part => part.size >= min_ticks)
+    lines = report_part(run_command("report {unusual_run} {option}").stdout, 2)[1..]
+    for at, part in long {
+      words = lines[at]
+      expect (words[0], words[1], words[6]) == (part[0].time, length_text(part), lost_text(part))
+      expect part.any(tick => tick.peak == words[2])
+    }
+
+    unlisted = lines[long.size..].map(words => words[..3].join(" "))
+    if min_ticks == 1 {
+      expect unlisted.is_empty()
+    } else {
+      expect unlisted == ["Not listed: {stretches.size - long.size}"]
+    }
+  })
+}
+
+test "report lists the series' sweeps, and how far the last one got" with scenarios {
+  with_tool(() => {
+    report = run_command("report {unusual_run.replace("--duration 25s", "--duration 21s")}").stdout
+    lines = report_part(report, 1)[1..]
+    expect lines.map(words => words[2]) == ["9/9", "9/9", "4/9"]
+    for at, cycle in unusual_ticks()[..84].chunks(40).list() {
+      away = cycle.filter(tick => tick.move is "sweep" | "return")
+      best = cycle.filter(tick => tick.move == "sweep").max_by(tick => tick.harvested)
+        else panic("an interval has a sweep")
+      expect lines[at][..2] == [away[0].time, length_text(away)]
+      expect lines[at][3..] == [best.volts, best.harvested.to_fixed(1), lost_text(away)]
+    }
+  })
+}
+
+test "report's timeline has the series' mean powers and events" with scenarios {
+  with_tool(() => {
+    lines = report_part(run_command("report {unusual_run}").stdout, 0)[1..]
+    periods = unusual_ticks().chunks(3).list()
+    expect lines.size == periods.size
+    expect lines.any(words => words[4..] == ["sweep,", "local", "peak"])
+    for at, period in periods {
+      words = lines[at]
+      size = F64(period.size)
+      expect words[0] == period[0].time
+      expect number(words[1]).is_near(period.sum(tick => tick.available) / size, 0.05)
+      expect number(words[2]).is_near(period.sum(tick => tick.harvested) / size, 0.05)
+      expect words.any(word => word.starts_with("sweep"))
+        == period.any(tick => tick.move == "sweep")
+      expect words.has("peak") == period.any(tick => tick.peak != "")
+    }
+  })
+}
+
 test "times that don't fit together are refused" with scenarios {
   with_tool(() => {
     expect run_command("series --tick 0s")
