@@ -176,6 +176,24 @@ test "series prints the mean light on all the modules, and the model's powers" w
   })
 }
 
+test "each local peak that series names is a peak of the model, with more elsewhere"
+    with scenarios {
+  with_tool(() => {
+    sky = Sky(unusual_weather)
+    rows = csv_rows(run_command("series {unusual_run}").stdout)
+    expect rows.count(row => row[7] != "") > 10
+    for tick, row in rows {
+      if row[7] == "" { continue }
+      lights = unusual_lights(sky, 250ms * tick)
+      peak = number(row[7])
+      watts = [peak, peak - 0.5, peak + 0.5, number(row[6])].map(
+        volts => volts * unusual_currents(lights, volts).sum()
+      )
+      expect watts[0] > max(watts[1], watts[2]) and watts[0] < 0.99 * watts[3]
+    }
+  })
+}
+
 // A row of `series`.
 data Tick { time: Text, move: Text, volts: Text, harvested: F64, available: F64, peak: Text }
 
@@ -280,6 +298,8 @@ test "times that don't fit together are refused" with scenarios {
   with_tool(() => {
     expect run_command("series --tick 0s")
       == refusal("--tick: must be a whole number of milliseconds, from 1ms to 8760h")
+    expect run_command("series --tick 1500us")
+      == refusal("--tick: must be a whole number of milliseconds, from 1ms to 8760h")
     expect run_command("series --duration 250ms")
       == refusal("--duration isn't a multiple of --tick")
     expect run_command("series --sweep-interval 5050ms")
@@ -297,6 +317,22 @@ test "options that make no sense are refused" with scenarios {
     expect run_command("curve --min-voltage 800") == refusal("--min-voltage is above --max-voltage")
     expect run_command("curve --bypass-diodes 7")
       == refusal("--cells isn't a multiple of --bypass-diodes")
+  })
+}
+
+test "no bypass diodes, equal limits and the shortest times are accepted" with scenarios {
+  with_tool(() => {
+    options = "--rows 2 --cloud-cover 0 --bypass-diodes 0 --min-voltage 600 --max-voltage 600"
+    expect run_command("series {options} --tick 1ms --sweep-interval 2ms --duration 3ms")
+      == CommandResult {
+        stdout: """
+          time_s,light_w_m2,move,voltage_v,harvested_w,available_w,best_voltage_v,local_peak_v
+          0.000,1000.0,sweep,600.0,10328.665,10328.665,600.0,
+          0.001,1000.0,hold,600.0,10328.665,10328.665,600.0,
+          0.002,1000.0,sweep,600.0,10328.665,10328.665,600.0,
+
+          """,
+      }
   })
 }
 

@@ -29,3 +29,6 @@ awk -F, '
 
 # The report has the same energy as the series.
 awk '/^(Available|Harvested) .* Wh/ { print $1, $2 }' report.txt | diff energy -
+
+# The defaults give the figures that README.md shows.
+printf 'Available 2038.265\nHarvested 1925.891\n' | diff energy -
