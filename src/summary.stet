@@ -28,21 +28,47 @@ pub type Summary {
   was_on_local_peak: Bool = false,
 }
 
+// The energy that was lost outside every sweep and every stretch.
+spec fn Summary.other_loss(self) -> Int {
+  @total.available
+    - @total.harvested
+    - @sweeps.sum(sweep => sweep.meter.available - sweep.meter.harvested)
+    - @stretches.sum(stretch => stretch.meter.available - stretch.meter.harvested)
+}
+
 // Runs the scenario, and divides it into at most `max_periods` periods.
 pub fn summarize(scenario: Scenario, max_periods: Int) -> Summary {
   require max_periods > 0
   claim result.total.ticks == scenario.ticks
+  claim result.other_loss() >= 0
 
   var summary = Summary {
     sweep_interval: scenario.tracker.sweep_interval,
     period_ticks: scenario.ticks.ceil_div(max_periods),
   }
 
-  simulation.run(scenario, sample => summary.add(sample))
+  simulation.run(scenario, sample => {
+    invariant summary.other_loss() >= 0
+
+    summary.add(sample)
+  })
+
   summary
 }
 
 fn Summary.add(edit self, sample: Sample) {
+  claim @total.ticks == old @total.ticks + 1
+  claim @total.available == old @total.available + sample.available.power.units
+  claim @total.harvested == old @total.harvested + sample.harvested.units
+
+  // A tick's loss is counted once: in a sweep, in a stretch, or else as other loss.
+  claim @other_loss() - (old self).other_loss()
+    == if sample.move.is_tracking and sample.local_peak is none {
+      sample.available.power.units - sample.harvested.units
+    } else {
+      0
+    }
+
   @add_to_period(sample)
   if not sample.move.is_tracking { @add_to_sweep(sample) }
   if sample.local_peak is some(peak) { @add_to_stretch(sample, peak) }
