@@ -57,24 +57,47 @@ voltage would end more than 1% below the global peak.
 
 ## What's proved
 
-For any settings of the tracker, and whatever power it measures:
-- Its command is always within the inverter's limits.
-- On every tick outside a sweep, the command changes by at most one step.
-- A sweep starts at every interval, and visits each grid voltage exactly once and no other voltage.
+For every tick of any run, whatever the light:
+- The command is within the inverter's limits.
+- Outside a sweep, the command is at most one step from the one before it.
+- A sweep starts at every interval, and visits each grid voltage exactly once and no other voltage,
+  unless the run ends first. No tick is skipped or repeated.
+- The harvest is the power at the commanded voltage on that tick's curve, and it's what the tracker
+  measures. What's available is that curve's highest power.
+- A local peak is only marked while the tracker isn't sweeping or returning. There's nothing higher
+  within a step of it, and it's more than 1% below what's available.
 
-For any power curve:
-- A tick's harvest is the curve's power at the commanded voltage, and what's available is the
-  curve's highest power. The harvested energy never exceeds the available energy.
-- A local peak is only reported if there's nothing higher within a step of it, and it's more than 1%
-  below some other point on the curve.
+For the tracker, whatever power it measures:
+- A sweep's best voltage is the one where it measured the most power, and the lowest wins a tie. The
+  tracker then returns there, until it arrives or the next sweep starts.
+- A move up or down is a whole step that way, unless a limit is nearer. With no power, it only moves
+  up from the lower limit.
+- If it's on top of such a local peak with any power, and isn't sweeping or returning, it's marked.
+
+For a run's totals:
+- The harvested energy never exceeds the available energy.
+- Each tick is counted once, and no loss is counted both in a sweep and on a local peak.
+
+For any options:
+- The scenario that `report` and `series` run has the value of every option about the field, the
+  weather, the tracker and the timing. Times that are in range are refused only if they aren't whole
+  ticks, or if the interval isn't longer than a sweep.
+
+The proofs start once the command line has been read, and stop before anything is printed. They take
+each tick's power curve as given, and don't show that a run finishes without a panic. The compiler
+also checks that no command's work reads the clock, random numbers or a file.
 
 ## What's only tested
 
 - The physics. A string's current is compared with a slow, independent model, and agrees to 0.01% of
-  its brightest module's photocurrent. Tests also measure the clouds' cover, edges and speed.
-- That the tracker climbs peaks and escapes local ones, and that the ticks on a local peak are found.
-- That the options reach the simulation, that the tracker moves once a tick, and all that's printed,
-  including the conversion to watt-hours. A script checks the limits, the steps, the sweeps and the
-  energy on the built program's output, and that a second run prints the same series.
+  its brightest module's photocurrent. Tests also measure the clouds' cover, edges, speed and
+  bearing.
+- That the tracker climbs peaks and escapes local ones, and that a tick on a local peak's slope is
+  marked.
+- Reading the command line, and that the physics uses what the options say. With no option at its
+  default, `curve` and `series` are compared with the model, in light from the program's own clouds.
+- All that's printed, including the conversion to watt-hours. Each part of a report is compared with
+  the series of the same run. A script checks the limits, the steps, the sweeps and the energy on
+  the built program's output, and that a second run prints the same series.
 
 The options' ranges are checked at run time, and so is the solver's convergence.
