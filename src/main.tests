@@ -69,6 +69,18 @@ test "series names the local peak while the tracker is on it" with scenarios {
   })
 }
 
+// At a few milliamperes, a step of 0.1 V often leaves the rounded power as it was.
+test "a small module under a clear sky has no local peak" with scenarios {
+  with_tool(() => {
+    report = run_command(
+      "report --cloud-cover 0 --rows 1 --modules 1 --cells 12 --photocurrent 0.005 "
+        + "--shunt-resistance 20000 --min-voltage 0 --max-voltage 8 --step 0.1 --grid-step 3 "
+        + "--duration 10s"
+    )
+    expect report.stdout.contains("The tracker never sat on a local peak.")
+  })
+}
+
 test "series prints a row for each tick" with scenarios {
   with_tool(() => {
     expect run_command(
