@@ -56,6 +56,19 @@ pub spec fn PowerCurve.is_peak(self, point: OperatingPoint, step: VoltageStep) -
   @limits.has(point.voltage) and @is_highest(point, @limits.around(point.voltage, step))
 }
 
+// Whether there's a valley between the point and every higher one. Level ground isn't a valley:
+// powers are rounded, so a gentle slope looks like a staircase.
+pub spec fn PowerCurve.is_hilltop(self, point: OperatingPoint) -> Bool {
+  @limits.has(point.voltage) and point.power == @power_at(point.voltage) and every higher: Voltage {
+    if @limits.has(higher) and @power_at(higher) > point.power {
+      any valley: Voltage {
+        min(higher, point.voltage) < valley < max(higher, point.voltage)
+          and @power_at(valley) < point.power
+      }
+    }
+  }
+}
+
 // The peak that's reached from `voltage` by only going uphill, at most one step at a time.
 fn PowerCurve.climb(self, voltage: Voltage, step: VoltageStep) -> OperatingPoint {
   require @limits.has(voltage)
@@ -79,7 +92,8 @@ pub fn PowerCurve.local_peak_at(self, voltage: Voltage, step: VoltageStep) -> Op
   require @limits.has(voltage)
   claim if result is some(peak) { @is_peak(peak, step) and peak.power >= @power_at(voltage) }
 
-  // The tracker is never blamed unless the curve has clearly more to give somewhere else.
+  // The tracker is never blamed unless the curve has clearly more to give, beyond a valley.
+  claim if result is some(peak) { @is_hilltop(peak) }
   claim if result is some(peak) {
     any other: Voltage {
       @limits.has(other) and peak.power * 100 < @power_at(other) * 99
