@@ -69,17 +69,51 @@ pub spec fn PowerCurve.is_hilltop(self, point: OperatingPoint) -> Bool {
   }
 }
 
-// The peak that's reached from `voltage` by only going uphill, at most one step at a time.
+// Whether the power never falls on the way from one voltage to the other.
+spec fn PowerCurve.is_uphill(self, from: Voltage, to: Voltage) -> Bool {
+  start = from.units - @limits.low.units
+  end = to.units - @limits.low.units
+  @limits.has(from)
+    and @limits.has(to)
+    and every at in start..end { @powers[at] <= @powers[at + 1] }
+    and every at in end..start { @powers[at] >= @powers[at + 1] }
+}
+
+// The highest point that can be reached from `voltage` without going downhill.
+fn PowerCurve.hilltop(self, voltage: Voltage) -> OperatingPoint {
+  require @limits.has(voltage)
+  claim @is_hilltop(result) and @is_uphill(voltage, result.voltage)
+  claim result.power >= @power_at(voltage)
+  claim every other: Voltage {
+    if @is_uphill(voltage, other) { @power_at(other) <= result.power }
+  }
+
+  start = voltage.units - @limits.low.units
+  var first = start, last = start
+  while first > 0 and @powers[first - 1] >= @powers[first] { first -= 1 }
+  while last < @powers.size - 1 and @powers[last + 1] >= @powers[last] { last += 1 }
+  @highest_in(Limits {
+    low: @limits.low + Volts.units(first),
+    high: @limits.low + Volts.units(last),
+  })
+}
+
+// The peak that's reached from `voltage` by only going uphill, or across a dip within one step.
 fn PowerCurve.climb(self, voltage: Voltage, step: VoltageStep) -> OperatingPoint {
   require @limits.has(voltage)
-  claim @is_peak(result, step) and result.power >= @power_at(voltage)
+  claim @is_peak(result, step) and @is_hilltop(result) and result.power >= @power_at(voltage)
   claim every start: OperatingPoint {
-    if start.voltage == voltage and @is_peak(start, step) { result == start }
+    if start.voltage == voltage
+        and @is_peak(start, step)
+        and @hilltop(voltage).power == start.power {
+      result == start
+    }
   }
 
   var top = OperatingPoint { voltage, power: @power_at(voltage) }
   loop {
-    next = @highest_in(@limits.around(top.voltage, step))
+    var next = @highest_in(@limits.around(top.voltage, step))
+    if next.power == top.power { next = @hilltop(top.voltage) }
     if next.power == top.power { return top }
     top = next
   }
@@ -105,6 +139,7 @@ pub fn PowerCurve.local_peak_at(self, voltage: Voltage, step: VoltageStep) -> Op
     every other: Voltage {
       if here.voltage == voltage
           and @is_peak(here, step)
+          and @hilltop(voltage).power == here.power
           and @limits.has(other)
           and 0 < here.power * 100 < @power_at(other) * 99 {
         result == here
@@ -112,8 +147,9 @@ pub fn PowerCurve.local_peak_at(self, voltage: Voltage, step: VoltageStep) -> Op
     }
   }
 
-  top = @climb(voltage, step)
+  // Past open circuit the curve is flat at zero, which isn't on any hill.
+  if @highest_in(@limits.around(voltage, step)).power == 0 { return none }
 
-  // Past open circuit the curve is flat at zero, which isn't a peak.
-  if top.power > 0 and top.power * 100 < @global_peak().power * 99 { top } else { none }
+  top = @climb(voltage, step)
+  if top.power * 100 < @global_peak().power * 99 { top } else { none }
 }

@@ -26,6 +26,11 @@ test "a ripple that's narrower than a step isn't a peak" {
   expect local_peaks([1, 4, 3, 6, 9], 0.2) == "- - - - -"
 }
 
+test "level ground is only a peak if it falls away on both sides" {
+  expect local_peaks([1, 1, 2, 2, 9, 3, 3, 3], 0.1) == "- - - - - - - -"
+  expect local_peaks([1, 1, 5, 5, 2, 1, 9], 0.1) == "10.2 10.2 10.2 10.3 10.3 - -"
+}
+
 test "a peak within 1% of the global one isn't held against the tracker" {
   expect local_peaks([99, 1, 100], 0.1) == "- - -"
   expect local_peaks([98.999, 1, 100], 0.1) == "10.0 - -"
