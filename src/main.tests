@@ -272,6 +272,21 @@ test "report lists each stretch of the series that lasts --min-stretch" with sce
   })
 }
 
+// The shadows stand still, and the tracker circles a local peak from its return to the end. In the
+// first run there's higher ground within a step of the peak, but not where the tracker steps. In
+// the second there's some within a step of one of the three voltages that it visits.
+test "a tracker that's stuck beside higher ground is on its local peak all along" with scenarios {
+  with_tool(() => {
+    (options, expected) = each(
+      ("--seed 2287 --cloud-edge 2 --step 20", ["2.6", "12.4", "348.6"]),
+      ("--seed 141 --cloud-size 50", ["10.6", "4.4", "347.2"]),
+    )
+    report = run_command("report --wind-speed 0 --grid-step 100 --duration 15s {options}").stdout
+    expect report_part(report, 2).map(words => words[..3].join(" "))
+      == ["From s For", expected.join(" ")]
+  })
+}
+
 test "report lists the series' sweeps, and how far the last one got" with scenarios {
   with_tool(() => {
     report = run_command("report {unusual_run.replace("--duration 25s", "--duration 21s")}").stdout
