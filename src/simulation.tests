@@ -1,7 +1,7 @@
 import ./model
-import ./samples { samples_of, short_run }
+import ./samples { curve_of, samples_of, short_run }
 import ./strings { Module }
-import ./units { Limits }
+import ./units { Limits, Volts }
 
 fn under(weather: Weather) -> List<Sample> { samples_of(Scenario { ..short_run, weather }) }
 
@@ -78,6 +78,57 @@ test "a shadow that stays traps the tracker, until the next sweep frees it" {
   expect shares[50..100].all(share => share < 0.5)
   expect samples[160..].all(sample => sample.local_peak is none)
   expect shares[160..].all(share => share > 0.95)
+}
+
+type Height = Int where 1 <= it <= 9
+type Heights = List<Height> where 1 <= it.size <= 30
+type Tenths = Int where 1 <= it <= 12
+
+// The greatest height that can be reached from a position without going downhill.
+fn model_hilltop(heights: [Height], from: Size) -> Int {
+  var top = 0
+  for to, height in heights {
+    is_uphill = if to < from {
+      heights[to..from + 1].reversed().is_sorted()
+    } else {
+      heights[from..to + 1].is_sorted()
+    }
+
+    if is_uphill { top = max(top, height) }
+  }
+
+  top
+}
+
+test "in steady light, a tracker is marked just if the hill that it circles on is too low" (
+  heights: Heights,
+  step: Tenths,
+  grid_step: Tenths,
+) {
+  curve = curve_of(heights.map(height => Power(height)))
+  var tracker = Tracker(Settings {
+    limits: curve.limits,
+    step: Volts.units(step),
+    grid_step: Volts.units(grid_step),
+    sweep_interval: 1000,
+  })
+
+  var samples = List<Sample>()
+  for tick in 0..120 {
+    samples.push(Sample(100ms * tick, 0.0, tracker, curve))
+    tracker.advance(samples[tick].harvested)
+  }
+
+  // It circles a voltage if it's there on every other tick. If not, its step is so long that it
+  // runs from one limit to the other, and no hill holds it.
+  settled = samples[112..]
+  best = settled.min_by(sample => (-sample.harvested.units, sample.voltage.units))
+    else panic("there are samples")
+  if settled.count(sample => sample.voltage == best.voltage) < 4 { return }
+
+  top = model_hilltop(heights, (best.voltage - curve.limits.low).units)
+  expected: Power? = if heights.any(height => height > top) { Power(top) } else { none }
+  for sample in settled { expect sample.local_peak?.power == expected }
 }
 
 test "a long run is one tracker's, which keeps its schedule and its step to the end" {
