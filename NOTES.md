@@ -16,7 +16,8 @@
 3. A sweep starts at every interval, and visits each grid voltage exactly once.
 4. A run never harvests more energy than the strings had available.
 5. A string's curve obeys the diode equation, with shaded modules bypassed.
-6. The tracker is only said to sit on a local peak when there's a higher peak elsewhere.
+6. The tracker is only said to sit on a local peak when there's a higher peak beyond a valley. While
+   it circles on such a hill in steady light, every tick is marked.
 7. The same options always give the same output.
 
 ## Other rules
@@ -38,7 +39,8 @@
 - The tracker takes a shorter step to land on a limit or on the sweep's best voltage. It turns back
   at a limit, and otherwise goes down while it measures no power. It also turns back if a step
   leaves the power as it was.
-- A limit counts as a local peak if the power rises toward it. Zero power never does.
+- A limit counts as a local peak if the power rises toward it. Zero power never does, and nor does
+  level ground partway up a slope.
 - The report lists only the stretches that last `--min-stretch`, which is 1 s by default. Its totals
   and `series` include the shorter ones.
 - The options' ranges are far wider than real equipment needs, and keep the arithmetic finite.

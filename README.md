@@ -35,8 +35,8 @@ local peak, and where the energy went. Here are parts of the first example:
     Available               2038.265 Wh  100.00%
     Harvested               1925.891 Wh   94.49%
     Lost in sweeps            61.072 Wh    3.00%
-    Lost on local peaks       41.967 Wh    2.06%
-    Lost in other tracking     9.336 Wh    0.46%
+    Lost on local peaks       42.339 Wh    2.08%
+    Lost in other tracking     8.964 Wh    0.44%
 
 **`series`** prints every tick as CSV:
 
@@ -49,8 +49,9 @@ local peak, and where the energy went. Here are parts of the first example:
 | `available_w`, `best_voltage_v` | The global peak within the inverter's limits |
 | `local_peak_v` | The local peak that holds the tracker, or empty if none does |
 
-The tracker is on a local peak when it isn't sweeping or returning, and going uphill from its
-voltage would end more than 1% below the global peak.
+The tracker is on a local peak when it isn't sweeping or returning, and, if the light stayed as it
+is, it would settle on a hill whose top is more than 1% below the global peak. That top is the local
+peak.
 
 **`curve`** prints the field's power and each string's current at one moment, as CSV, for every
 0.1 V within the inverter's limits.
@@ -64,15 +65,16 @@ For every tick of any run, whatever the light:
   unless the run ends first. No tick is skipped or repeated.
 - The harvest is the power at the commanded voltage on that tick's curve, and it's what the tracker
   measures. What's available is that curve's highest power.
-- A local peak is only marked while the tracker isn't sweeping or returning. There's nothing higher
-  within a step of it, and it's more than 1% below what's available.
+- A local peak is only marked while the tracker isn't sweeping or returning. It's more than 1% below
+  what's available, and there's a valley between it and every higher point.
 
 For the tracker, whatever power it measures:
 - A sweep's best voltage is the one where it measured the most power, and the lowest wins a tie. The
   tracker then returns there, until it arrives or the next sweep starts.
 - A move up or down is a whole step that way, unless a limit is nearer. With no power, it only moves
   up from the lower limit.
-- If it's on top of such a local peak with any power, and isn't sweeping or returning, it's marked.
+- When it isn't sweeping or returning, and circles a voltage from which a step either way loses
+  power, it's marked just if the top of that hill is more than 1% below what's available.
 
 For a run's totals:
 - The harvested energy never exceeds the available energy.
@@ -92,8 +94,9 @@ also checks that no command's work reads the clock, random numbers or a file.
 - The physics. A string's current is compared with a slow, independent model, and agrees to 0.01% of
   its brightest module's photocurrent. Tests also measure the clouds' cover, edges, speed and
   bearing.
-- That the tracker climbs peaks and escapes local ones, and that a tick on a local peak's slope is
-  marked.
+- That the tracker climbs peaks and escapes local ones, and that it's marked while it's still
+  climbing to a local peak. On generated curves in steady light, the marks are compared with where
+  the tracker really settles.
 - Reading the command line, and that the physics uses what the options say. With no option at its
   default, `curve` and `series` are compared with the model, in light from the program's own clouds.
 - All that's printed, including the conversion to watt-hours. Each part of a report is compared with

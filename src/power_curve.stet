@@ -51,14 +51,9 @@ pub fn PowerCurve.global_peak(self) -> OperatingPoint {
   @highest_in(@limits)
 }
 
-// A peak has no higher ground within one step. A tracker would walk over any smaller ripple.
-pub spec fn PowerCurve.is_peak(self, point: OperatingPoint, step: VoltageStep) -> Bool {
-  @limits.has(point.voltage) and @is_highest(point, @limits.around(point.voltage, step))
-}
-
 // Whether there's a valley between the point and every higher one. Level ground isn't a valley:
 // powers are rounded, so a gentle slope looks like a staircase.
-pub spec fn PowerCurve.is_hilltop(self, point: OperatingPoint) -> Bool {
+pub spec fn PowerCurve.is_peak(self, point: OperatingPoint) -> Bool {
   @limits.has(point.voltage) and point.power == @power_at(point.voltage) and every higher: Voltage {
     if @limits.has(higher) and @power_at(higher) > point.power {
       any valley: Voltage {
@@ -82,7 +77,7 @@ spec fn PowerCurve.is_uphill(self, from: Voltage, to: Voltage) -> Bool {
 // The highest point that can be reached from `voltage` without going downhill.
 fn PowerCurve.hilltop(self, voltage: Voltage) -> OperatingPoint {
   require @limits.has(voltage)
-  claim @is_hilltop(result) and @is_uphill(voltage, result.voltage)
+  claim @is_peak(result) and @is_uphill(voltage, result.voltage)
   claim result.power >= @power_at(voltage)
   claim every other: Voltage {
     if @is_uphill(voltage, other) { @power_at(other) <= result.power }
@@ -98,58 +93,73 @@ fn PowerCurve.hilltop(self, voltage: Voltage) -> OperatingPoint {
   })
 }
 
-// The peak that's reached from `voltage` by only going uphill, or across a dip within one step.
-fn PowerCurve.climb(self, voltage: Voltage, step: VoltageStep) -> OperatingPoint {
-  require @limits.has(voltage)
-  claim @is_peak(result, step) and @is_hilltop(result) and result.power >= @power_at(voltage)
-  claim every start: OperatingPoint {
-    if start.voltage == voltage
-        and @is_peak(start, step)
-        and @hilltop(voltage).power == start.power {
-      result == start
-    }
-  }
+// The voltage that a tracker would come to circle if the light stayed as it is, when it has just
+// stepped from `previous` to `voltage`. It goes on the way that the power rose, while each step
+// gains. It only measures where it lands, so it misses any higher ground between its steps.
+fn PowerCurve.settle(self, previous: Voltage, voltage: Voltage, step: VoltageStep) -> Voltage {
+  require @limits.has(previous), @limits.has(voltage)
+  claim @limits.has(result) and @power_at(result) >= @power_at(voltage)
+  claim if @circles(voltage, previous, step) { result == voltage }
+  claim if @circles(previous, voltage, step) { result == previous }
 
-  var top = OperatingPoint { voltage, power: @power_at(voltage) }
+  // With no gain either way, it only goes back and forth.
+  if @power_at(previous) == @power_at(voltage) { return min(previous, voltage) }
+
+  var best = if @power_at(voltage) > @power_at(previous) { voltage } else { previous }
+  is_going_up = best == max(previous, voltage)
   loop {
-    var next = @highest_in(@limits.around(top.voltage, step))
-    if next.power == top.power { next = @hilltop(top.voltage) }
-    if next.power == top.power { return top }
-    top = next
+    reach = @limits.around(best, step)
+    next = if is_going_up { reach.high } else { reach.low }
+    if @power_at(next) <= @power_at(best) { return best }
+    best = next
   }
 }
 
-// The local peak that holds a tracker at `voltage`, or none if climbing would take it to within 1%
-// of the global peak's power. In changing light a tracker wanders around its peak, so this asks
-// which hill it's on, and not how near it is to the top.
-pub fn PowerCurve.local_peak_at(self, voltage: Voltage, step: VoltageStep) -> OperatingPoint? {
-  require @limits.has(voltage)
-  claim if result is some(peak) { @is_peak(peak, step) and peak.power >= @power_at(voltage) }
+// Whether a move between `center` and `side` is part of circling `center`: a step either way from
+// there loses power, or is stopped by a limit.
+spec fn PowerCurve.circles(self, center: Voltage, side: Voltage, step: VoltageStep) -> Bool {
+  below = max(center - step, @limits.low)
+  above = min(center + step, @limits.high)
+  @limits.has(center)
+    and (below == center or @power_at(below) < @power_at(center))
+    and (above == center or @power_at(above) < @power_at(center))
+    and side != center
+    and (side == below or side == above)
+}
 
-  // The tracker is never blamed unless the curve has clearly more to give, beyond a valley.
-  claim if result is some(peak) { @is_hilltop(peak) }
+// The local peak that holds a tracker that has just stepped from `previous` to `voltage`. That's
+// the top of the hill where it would settle, or none if that's within 1% of the global peak's
+// power. A circling tracker may step off its hill and back, so its voltage alone doesn't tell.
+pub fn PowerCurve.local_peak_at(
+  self,
+  previous: Voltage,
+  voltage: Voltage,
+  step: VoltageStep,
+) -> OperatingPoint? {
+  require @limits.has(previous), @limits.has(voltage)
+  claim if result is some(peak) { @is_peak(peak) and peak.power >= @power_at(voltage) }
+
+  // The tracker is never blamed unless the curve has clearly more to give somewhere else.
   claim if result is some(peak) {
     any other: Voltage {
       @limits.has(other) and peak.power * 100 < @power_at(other) * 99
     }
   }
 
-  // A tracker that's on top of such a peak is never overlooked.
-  claim every here: OperatingPoint {
-    every other: Voltage {
-      if here.voltage == voltage
-          and @is_peak(here, step)
-          and @hilltop(voltage).power == here.power
-          and @limits.has(other)
-          and 0 < here.power * 100 < @power_at(other) * 99 {
-        result == here
-      }
+  // A circling tracker is judged by the hill that it circles on, whichever way it has just stepped.
+  claim every center: Voltage {
+    if (center == voltage and @circles(center, previous, step))
+        or (center == previous and @circles(center, voltage, step)) {
+      top = @hilltop(center)
+      result == if top.power * 100 < @global_peak().power * 99 { top } else { none }
     }
   }
 
-  // Past open circuit the curve is flat at zero, which isn't on any hill.
-  if @highest_in(@limits.around(voltage, step)).power == 0 { return none }
+  settled = @settle(previous, voltage, step)
 
-  top = @climb(voltage, step)
+  // Past open circuit the curve is flat at zero, which isn't on any hill.
+  if @power_at(settled) == 0 { return none }
+
+  top = @hilltop(settled)
   if top.power * 100 < @global_peak().power * 99 { top } else { none }
 }

@@ -6,34 +6,51 @@ test "the global peak is the highest point, even at a limit, and the lowest volt
   expect curve_of([0, 0, 0]).global_peak() == OperatingPoint { voltage: 10, power: 0 }
 }
 
-// The voltage of the local peak that holds a tracker at each of the curve's voltages.
+// The voltage of the local peak that holds a tracker that has just stepped up to each of the
+// curve's voltages, or down to the lowest.
 fn local_peaks(powers: [Power], step: VoltageStep) -> Text {
   curve = curve_of(powers)
-  peaks = curve.limits.voltages().map(voltage => curve.local_peak_at(voltage, step))
+  peaks = curve.limits.voltages().map(voltage => {
+    reach = curve.limits.around(voltage, step)
+    curve.local_peak_at(if reach.low < voltage { reach.low } else { reach.high }, voltage, step)
+  })
+
   peaks.map(peak => if peak is some(point) { "{point.voltage}" } else { "-" }).join(" ")
 }
 
 test "all of the lower hill counts as its local peak, and none of the higher one" {
-  expect local_peaks([1, 3, 5, 4, 2, 6, 9, 7], 0.1) == "10.2 10.2 10.2 10.2 - - - -"
+  expect local_peaks([1, 3, 5, 4, 2, 6, 9, 7], 0.1) == "10.2 10.2 10.2 10.2 10.2 - - -"
+}
+
+test "a tracker in a valley belongs to the hill that it came down, since it turns back" {
+  curve = curve_of([1, 3, 5, 4, 2, 6, 9, 7])
+  expect curve.local_peak_at(10.3, 10.4, 0.1) == OperatingPoint { voltage: 10.2, power: 5 }
+  expect curve.local_peak_at(10.5, 10.4, 0.1) is none
+}
+
+test "a tracker that steps onto another hill and loses power still belongs to its own" {
+  curve = curve_of([9, 3, 1, 4, 5, 4, 2])
+  expect curve.local_peak_at(10.4, 10.1, 0.3) == OperatingPoint { voltage: 10.4, power: 5 }
+  expect curve.local_peak_at(10.0, 10.3, 0.3) is none
 }
 
 test "a limit can be a local peak" {
-  expect local_peaks([5, 4, 1, 8, 9, 2, 1, 3], 0.1) == "10.0 10.0 - - - - 10.7 10.7"
+  expect local_peaks([5, 4, 1, 8, 9, 2, 1, 3], 0.1) == "10.0 10.0 10.0 - - - - 10.7"
 }
 
-test "a ripple that's narrower than a step isn't a peak" {
-  expect local_peaks([1, 4, 3, 6, 9], 0.1) == "10.1 10.1 - - -"
+test "a ripple that the tracker steps over doesn't hold it" {
+  expect local_peaks([1, 4, 3, 6, 9], 0.1) == "10.1 10.1 10.1 - -"
   expect local_peaks([1, 4, 3, 6, 9], 0.2) == "- - - - -"
 }
 
 test "level ground is only a peak if it falls away on both sides" {
   expect local_peaks([1, 1, 2, 2, 9, 3, 3, 3], 0.1) == "- - - - - - - -"
-  expect local_peaks([1, 1, 5, 5, 2, 1, 9], 0.1) == "10.2 10.2 10.2 10.3 10.3 - -"
+  expect local_peaks([1, 1, 5, 5, 2, 1, 9], 0.1) == "10.2 10.2 10.2 10.2 10.2 10.2 -"
 }
 
 test "a peak within 1% of the global one isn't held against the tracker" {
   expect local_peaks([99, 1, 100], 0.1) == "- - -"
-  expect local_peaks([98.999, 1, 100], 0.1) == "10.0 - -"
+  expect local_peaks([98.999, 1, 100], 0.1) == "10.0 10.0 -"
 }
 
 test "there's no peak past open circuit" { expect local_peaks([5, 9, 0, 0, 0], 0.1) == "- - - - -" }

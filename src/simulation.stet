@@ -45,9 +45,10 @@ pub fn Sample.new(
   claim result.harvested == curve.power_at(tracker.voltage)
   claim curve.is_highest(result.available, curve.limits)
   claim result.sweep_best == tracker.sweep_best(result.harvested)
-  claim if result.local_peak is some(peak) { curve.is_peak(peak, tracker.settings.step) }
+  claim if result.local_peak is some(peak) { curve.is_peak(peak) }
   claim if tracker.move is :up | :down | :hold {
-    result.local_peak == curve.local_peak_at(tracker.voltage, tracker.settings.step)
+    result.local_peak
+      == curve.local_peak_at(tracker.previous_voltage, tracker.voltage, tracker.settings.step)
   }
 
   harvested = curve.power_at(tracker.voltage)
@@ -59,7 +60,7 @@ pub fn Sample.new(
     harvested,
     available: curve.global_peak(),
     local_peak: if tracker.move.is_tracking {
-      curve.local_peak_at(tracker.voltage, tracker.settings.step)
+      curve.local_peak_at(tracker.previous_voltage, tracker.voltage, tracker.settings.step)
     } else {
       none
     },
@@ -114,7 +115,7 @@ pub fn run<E>(scenario: Scenario, record: fn(Sample) fails E) {
     curve = scenario.conditions(Sky(scenario.weather), deliver.calls.size).curve
     curve.is_highest(sample.available, settings.limits)
       and sample.harvested == curve.power_at(sample.voltage)
-      and if sample.local_peak is some(peak) { curve.is_peak(peak, settings.step) }
+      and if sample.local_peak is some(peak) { curve.is_peak(peak) }
   }
 
   // The tracker measures what the field gave it.

@@ -41,13 +41,14 @@ pub type Tracker {
   pub readonly tick: Int,
   pub readonly voltage: Voltage,
   pub readonly move: Move,
+  pub readonly previous_voltage: Voltage,
   best: OperatingPoint,  // the best that the latest sweep measured before this tick
   previous_power: Power,
   swept: ProofOnly<List<OperatingPoint>>,  // all that it measured before this tick
 }
   claim @tick >= 0
   claim @settings.limits.low <= @voltage <= @settings.limits.high
-  claim @settings.limits.has(@best.voltage)
+  claim @settings.limits.has(@previous_voltage) and @settings.limits.has(@best.voltage)
   claim @settings.is_on_schedule(@tick, @move, @voltage)
   claim @swept.size == min(@tick % @settings.sweep_interval, @settings.grid_size())
   claim @swept.size == 0 or is_best_of(@best, @swept)
@@ -70,6 +71,7 @@ pub fn Tracker.new(settings: Settings) -> Tracker {
     tick: 0,
     voltage,
     move: :sweep,
+    previous_voltage: voltage,
     best,
     previous_power: 0,
     swept: proof_only([]),
@@ -94,6 +96,7 @@ spec fn Tracker.swept_with(self, power: Power) -> [OperatingPoint] {
 // Takes the power that was measured during this tick, and chooses the voltage for the next.
 pub fn Tracker.advance(edit self, power: Power) {
   claim @settings == old @settings and @tick == old @tick + 1
+  claim @previous_voltage == old @voltage
   claim if @move is not :sweep { -@settings.step <= @voltage - old @voltage <= @settings.step }
   claim @swept
     == if @tick % @settings.sweep_interval == 0 { [] } else { (old self).swept_with(power) }
@@ -115,6 +118,7 @@ pub fn Tracker.advance(edit self, power: Power) {
     proof_only(if (@tick + 1) % @settings.sweep_interval == 0 { [] } else { @swept_with(power) })
   @tick += 1
   @move = move
+  @previous_voltage = @voltage
   @voltage = voltage
   @best = best
   @previous_power = power
