@@ -3,12 +3,28 @@
 ## Open questions about the spec
 - **May the tracker jump to the best voltage when a sweep ends?** The jump would either visit a grid
   voltage twice, or be more than one step between sweeps. So it doesn't: it returns there one step a
-  tick. That makes a sweep cost more than on an inverter that jumps, most of all with a small step.
+  tick. That makes a sweep cost more than on an inverter that jumps, most of all with a small step:
+  3% of the energy by default, and 37% with `--step 0.2`.
 - **One tracker for the field, or one for each string?** The spec speaks of one. Each row is one
   string, and all the strings are in parallel on that tracker.
 - **What had the strings "available"?** Here it's the most that the field could give at one voltage
   within the inverter's limits, which is what a perfect tracker would harvest. Power that's lost to
   mismatch between strings, or that lies outside the limits, isn't counted against the tracker.
+  Nothing warns of it, which could mislead someone who's sizing an inverter. Under a clear sky,
+  `--modules 30` shows 98% harvested, though the upper limit hides 14% of the field's energy. With
+  `--modules 6` the strings never reach the lower limit, and the report is all zeros. The
+  alternative is a line in the report for the energy that's outside the limits.
+- **Should more bypass diodes help?** Each module has one light, as the spec says, so its diodes
+  conduct together, and more of them only add to the drop. The default field has 2043 Wh available
+  with one diode, and 2032 Wh with six. To show their benefit, each diode's cells would need their
+  own light.
+- **Should a shadow's edge be limited by the cloud's size?** The cover is measured to the middle of
+  the edges, and wide edges run together. With the default edge of 10 m, `--cloud-size 20
+  --cloud-cover 0.05` leaves only 28% of the ground in full sun, and none in full shade. The
+  alternative is to refuse such an edge.
+- **Do fields of a few milliamperes matter?** Where a step changes the power by less than 1 mW, the
+  tracker may stall on a slope, and that's counted as lost in other tracking. The alternative is a
+  finer unit of power.
 
 ## Rules that must always hold
 1. The tracker never commands a voltage outside the inverter's limits.

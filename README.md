@@ -18,9 +18,10 @@ the tracker sweeps a grid of voltages, steps back to the best one, and then pert
     tmp/main curve --at 80s > tmp/curve.csv
     tmp/main --help
 
-Every option has a default, and `--help` lists them with their units and ranges. The defaults are
-ten minutes of a 21 kW field, which takes about two seconds on four cores. A bad option exits with
-2, and output that can't be written exits with 1.
+Every option has a default. `--help` lists the shared ones, and `report --help` or `curve --help`
+adds that command's own. The defaults are ten minutes of a 21 kW field, which takes about two
+seconds on four cores. The time grows with the rows and the ticks. A bad option exits with 2, and
+output that can't be written exits with 1.
 
 **`report`** prints a timeline of available and harvested power, each sweep, the stretches on a
 local peak, and where the energy went. Here are parts of the first example:
@@ -71,8 +72,8 @@ For every tick of any run, whatever the light:
 For the tracker, whatever power it measures:
 - A sweep's best voltage is the one where it measured the most power, and the lowest wins a tie. The
   tracker then returns there, until it arrives or the next sweep starts.
-- A move up or down is a whole step that way, unless a limit is nearer. With no power, it only moves
-  up from the lower limit.
+- A move up or down is a whole step that way, unless a limit is nearer. After measuring no power,
+  it makes no `up` move unless it's at the lower limit.
 - When it isn't sweeping or returning, and circles a voltage from which a step either way loses
   power, it's marked just if the top of that hill is more than 1% below what's available.
 
