@@ -1,10 +1,10 @@
 // A field of modules. Each row runs from west to east and is wired as one string, and the strings
 // are in parallel.
 import ./cell { Irradiance }
-import ./power_curve { PowerCurve }
+import ./power_curve { OperatingPoint, PowerCurve }
 import ./sky { Elapsed, Length, Sky }
 import ./strings { Module, StringCurve }
-import ./units { Limits, Power, Watts }
+import ./units { Limits, Power, Voltage, Volts, Watts, widest_limits }
 
 pub type Count = Int where 1 <= it <= 10_000
 
@@ -40,6 +40,26 @@ pub fn combine(strings: [StringCurve], limits: Limits) -> PowerCurve {
   var currents = List.filled(voltages.size, 0.0)
   for string in strings { string.add_currents(voltages, edit currents) }
   PowerCurve(limits, List.filled_by(voltages.size, at => to_power(voltages[at] * currents[at])))
+}
+
+// The strings' highest point within the widest limits, where the lowest voltage wins a tie. `curve`
+// is theirs within the inverter's limits, so only the voltages on either side need working out.
+pub fn peak_at_any_voltage(strings: [StringCurve], curve: PowerCurve) -> OperatingPoint {
+  top = top_voltage(strings)
+  below = combine(strings, Limits { low: 0, high: min(curve.limits.low, top) }).global_peak()
+  within = curve.global_peak()
+  above = combine(strings, Limits { low: min(curve.limits.high, top), high: top }).global_peak()
+
+  best = if within.power > below.power { within } else { below }
+  if above.power > best.power { above } else { best }
+}
+
+// The highest voltage that's worth trying, since no string gives any current past open circuit.
+fn top_voltage(strings: [StringCurve]) -> Voltage {
+  var volts = 0.0
+  for string in strings { volts = max(volts, string.open_circuit_voltage()) }
+  tenths = (volts * 10.0).ceil().to_int() else panic("a string's voltage is finite")
+  min(Volts.units(tenths), widest_limits.high)
 }
 
 fn to_power(watts: F64) -> Power {

@@ -1,7 +1,7 @@
+import ./cell { Cell }
 import ./model
-import ./samples { cumulus, panel, small_field }
+import ./samples { Light, cumulus, panel, silicon, small_field }
 import ./sky { Weather }
-import ./units { Voltage }
 
 const limits = Limits { low: 0, high: 160 }
 
@@ -50,4 +50,54 @@ test "every module of every string counts in a large field" {
   curve = combine(field.solve_strings(lights), Limits { low: 600, high: 600 })
   expected = 600.0 * lights.sum(row => model.string_current(panel, row, 600.0))
   expect F64(curve.power_at(600)).is_near(expected, 600.0 * 25.0 * 0.0009)
+}
+
+// Compares the search with a look at every voltage from 0 to 10000 V, and returns the peak.
+fn expect_peak_of_all(strings: [StringCurve], inverter: Limits) -> OperatingPoint {
+  peak = peak_at_any_voltage(strings, combine(strings, inverter))
+  expect peak == combine(strings, Limits { low: 0, high: 10_000 }).global_peak()
+  peak
+}
+
+test "the peak at any voltage is the same, wherever the limits are" {
+  // The second string has the higher open-circuit voltage, and the peak is past the first one's.
+  strings = small_field.solve_strings([[200.0, 200.0, 0.0, 0.0], [1000.0, 1000.0, 900.0, 900.0]])
+  (low, high) = each((0, 0), (20, 70), (100, 140), (130, 200), (9000, 10_000))
+  peak = expect_peak_of_all(strings, Limits { low: Voltage(low), high: Voltage(high) })
+  expect 100 < peak.voltage < 130
+}
+
+test "at any voltage, the lowest wins a tie" {
+  // At a few microamperes, the rounded power is level from under 90 V to over 110 V.
+  module = Module {
+    ..panel,
+    cell: Cell { ..silicon, photocurrent: 0.001, saturation_current: 1e-15, shunt_resistance: 1e9 },
+  }
+
+  strings = [StringCurve(module, [20.0; 4])]
+  level = combine(strings, Limits { low: 90, high: 110 })
+  expect level.power_at(90) == 0.002 and level.power_at(110) == 0.002
+  (low, high) = each((10, 20), (10, 100), (90, 100), (200, 300))
+  peak = expect_peak_of_all(strings, Limits { low: Voltage(low), high: Voltage(high) })
+  expect peak.voltage < 90
+}
+
+test "in the dark, the peak at any voltage is nothing at 0 V" {
+  expect expect_peak_of_all([StringCurve(panel, [0.0, 0.0])], limits)
+    == OperatingPoint { voltage: 0, power: 0 }
+}
+
+test "the peak at any voltage is no higher than 10000 V" {
+  expect expect_peak_of_all([StringCurve(panel, [1000.0; 400])], limits).voltage == 10_000
+}
+
+type Lights = List<Light> where 1 <= it.size <= 6
+type Rows = List<Lights> where 1 <= it.size <= 3
+
+test "the peak at any voltage is the highest of all, for any strings and limits" (
+  module: Module,
+  rows: Rows,
+  inverter: Limits,
+) {
+  _ = expect_peak_of_all(rows.map(row => StringCurve(module, row)), inverter)
 }

@@ -16,6 +16,8 @@ pub fn seconds(time: Duration) -> Seconds { Seconds.units(time.ms()) }
 // The voltages that the inverter can hold, including both ends.
 pub data Limits { low: Voltage, high: Voltage } where low <= high
 
+pub const widest_limits = Limits { low: 0, high: 10_000 }
+
 pub fn Limits.has(self, voltage: Volts) -> Bool { @low <= voltage <= @high }
 
 // Every voltage within the limits, in rising order.
