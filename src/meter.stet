@@ -1,5 +1,6 @@
 // Energy, added up exactly over some of a run's ticks.
 import ./simulation { Sample }
+import ./units { Limits }
 
 // Milliwatts, summed over ticks of equal length.
 pub type Energy = i128
@@ -34,4 +35,30 @@ pub fn Meter.mean_watts(self, energy: Energy) -> F64 {
   require @ticks > 0
 
   F64(energy) / 1000.0 / F64(@ticks)
+}
+
+// The energy that the field could give at any voltage, divided up by the inverter's limits.
+pub type LimitCost {
+  pub readonly limits: Limits,
+  pub readonly at_any_voltage: Energy = 0,
+  pub readonly below: Energy = 0,
+  pub readonly above: Energy = 0,
+  pub readonly within: Energy = 0,
+}
+  claim @below + @above + @within == @at_any_voltage
+  claim @below >= 0 and @above >= 0 and @within >= 0
+
+pub fn LimitCost.new(limits: Limits) -> LimitCost { LimitCost { limits } }
+
+pub fn LimitCost.add(edit self, sample: Sample) {
+  claim @limits == old @limits and @within == old @within + sample.available.power.units
+  claim sample.unlimited is some(peak)
+    and @at_any_voltage == old @at_any_voltage + peak.power.units
+    and if peak.voltage < @limits.low { @above == old @above } else { @below == old @below }
+
+  peak = sample.unlimited else panic("the run looks past the limits")
+  lost = peak.power.units - sample.available.power.units
+  if peak.voltage < @limits.low { @below += lost } else { @above += lost }
+  @within += sample.available.power.units
+  @at_any_voltage += peak.power.units
 }

@@ -56,7 +56,7 @@ pub const short_run = Scenario {
 
 pub fn samples_of(scenario: Scenario) -> List<Sample> {
   var samples = List<Sample>()
-  simulation.run(scenario, sample => samples.push(sample))
+  simulation.run(scenario, looks_past_limits: false, sample => samples.push(sample))
   samples
 }
 

@@ -1,7 +1,7 @@
 // Runs the tracker against the field, one tick at a time.
 import parallel
 import ./cell { Irradiance }
-import ./field { Field, combine }
+import ./field { Field, combine, peak_at_any_voltage }
 import ./power_curve { OperatingPoint, PowerCurve }
 import ./sky { Elapsed, Sky, Weather }
 import ./tracker { Move, Settings, Tracker }
@@ -25,8 +25,10 @@ pub type Sample {
   pub readonly available: OperatingPoint,
   pub readonly local_peak: OperatingPoint?,  // the one that the tracker is sitting on
   pub readonly sweep_best: OperatingPoint,   // the best that the latest sweep has measured so far
+  pub readonly unlimited: OperatingPoint?,   // the peak at any voltage, if the run looked for it
 }
   claim @harvested <= @available.power
+  claim if @unlimited is some(peak) { @available.power <= peak.power }
   claim if @local_peak is some(peak) {
     @move is :up | :down | :hold
       and @harvested <= peak.power
@@ -38,9 +40,11 @@ pub fn Sample.new(
   mean_light: Irradiance,
   tracker: Tracker,
   curve: PowerCurve,
+  unlimited: OperatingPoint? = none,
 ) -> Sample {
   require curve.limits == tracker.settings.limits
-  claim result.time == time
+  proved require if unlimited is some(peak) { curve.global_peak().power <= peak.power }
+  claim result.time == time and result.unlimited == unlimited
   claim result.move == tracker.move and result.voltage == tracker.voltage
   claim result.harvested == curve.power_at(tracker.voltage)
   claim curve.is_highest(result.available, curve.limits)
@@ -65,30 +69,40 @@ pub fn Sample.new(
       none
     },
     sweep_best: tracker.sweep_best(harvested),
+    unlimited,
   }
 }
 
 // What the field offers during one tick, which doesn't depend on the tracker.
-data Conditions { time: Elapsed, mean_light: Irradiance, curve: PowerCurve }
+data Conditions {
+  time: Elapsed,
+  mean_light: Irradiance,
+  curve: PowerCurve,
+  unlimited: OperatingPoint?,
+}
 
-fn Scenario.conditions(self, sky: Sky, tick: Int) -> Conditions {
+fn Scenario.conditions(self, sky: Sky, tick: Int, looks_past_limits: Bool) -> Conditions {
   claim result.time == @tick_length * tick
   claim before Field.lights(_, _, time) { time == @tick_length * tick }
 
   time = @tick_length * tick
   lights = @field.lights(sky, time)
+  strings = @field.solve_strings(lights)
+  curve = combine(strings, @tracker.limits)
   Conditions {
     time,
     mean_light: lights.sum(row => row.sum()) / F64(@field.rows * @field.modules_per_string),
-    curve: combine(@field.solve_strings(lights), @tracker.limits),
+    curve,
+    unlimited: if looks_past_limits { peak_at_any_voltage(strings, curve) } else { none },
   }
 }
 
 // Solving the strings takes nearly all the time, so the cores share this many ticks at once.
 const batch_size = 64
 
-// Passes each tick's sample to `record`, in order.
-pub fn run<E>(scenario: Scenario, record: fn(Sample) fails E) {
+// Passes each tick's sample to `record`, in order. Finding the peak at any voltage takes time, so
+// the samples only have it with `looks_past_limits`.
+pub fn run<E>(scenario: Scenario, looks_past_limits: Bool, record: fn(Sample) fails E) {
   spec settings = scenario.tracker
 
   // There's one sample for each tick, in order.
@@ -112,7 +126,7 @@ pub fn run<E>(scenario: Scenario, record: fn(Sample) fails E) {
 
   // Its powers and its peaks are on that tick's curve.
   claim before deliver(sample, _) {
-    curve = scenario.conditions(Sky(scenario.weather), deliver.calls.size).curve
+    curve = scenario.conditions(Sky(scenario.weather), deliver.calls.size, looks_past_limits).curve
     curve.is_highest(sample.available, settings.limits)
       and sample.harvested == curve.power_at(sample.voltage)
       and if sample.local_peak is some(peak) { curve.is_peak(peak) }
@@ -133,14 +147,17 @@ pub fn run<E>(scenario: Scenario, record: fn(Sample) fails E) {
         and -settings.step <= tracker.voltage - previous.voltage <= settings.step)
 
     count = min(batch_size, scenario.ticks - first)
-    for at, conditions in parallel.filled_by(count, at => scenario.conditions(sky, first + at)) {
+    batch = parallel.filled_by(count, at => scenario.conditions(sky, first + at, looks_past_limits))
+    for at, conditions in batch {
       invariant tracker.settings == settings and tracker.tick == first + at
       invariant deliver.calls.size == tracker.tick
       invariant tracker.move is :sweep
         or (last deliver(previous, _) returned _
           and -settings.step <= tracker.voltage - previous.voltage <= settings.step)
 
-      sample = Sample(conditions.time, conditions.mean_light, tracker, conditions.curve)
+      sample = Sample(
+        conditions.time, conditions.mean_light, tracker, conditions.curve, conditions.unlimited,
+      )
       tracker.advance(sample.harvested)
       deliver(sample, record)
     }

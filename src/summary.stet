@@ -1,5 +1,6 @@
-// What a run comes to: its energy, its sweeps, and its stretches on a local peak.
-import ./meter { Meter }
+// What a run comes to: its energy, its sweeps, its stretches on a local peak, and what the
+// inverter's limits cost.
+import ./meter { LimitCost, Meter }
 import ./power_curve { OperatingPoint }
 import ./simulation { Sample, Scenario }
 import ./units { Watts }
@@ -23,6 +24,7 @@ pub type Summary {
   pub readonly sweeps: List<Sweep> = [],
   pub readonly stretches: List<Stretch> = [],
   pub readonly periods: List<Period> = [],
+  pub readonly limit_cost: LimitCost,
   sweep_interval: Int,
   period_ticks: Int,
   was_on_local_peak: Bool = false,
@@ -41,13 +43,16 @@ pub fn summarize(scenario: Scenario, max_periods: Int) -> Summary {
   require max_periods > 0
   claim result.total.ticks == scenario.ticks
   claim result.other_loss() >= 0
+  claim result.limit_cost.limits == scenario.tracker.limits
+  claim result.limit_cost.within == result.total.available
 
   var summary = Summary {
+    limit_cost: LimitCost(scenario.tracker.limits),
     sweep_interval: scenario.tracker.sweep_interval,
     period_ticks: scenario.ticks.ceil_div(max_periods),
   }
 
-  simulation.run(scenario, sample => {
+  simulation.run(scenario, looks_past_limits: true, sample => {
     invariant summary.other_loss() >= 0
 
     summary.add(sample)
@@ -73,6 +78,7 @@ fn Summary.add(edit self, sample: Sample) {
   if not sample.move.is_tracking { @add_to_sweep(sample) }
   if sample.local_peak is some(peak) { @add_to_stretch(sample, peak) }
   @was_on_local_peak = sample.local_peak is not none
+  @limit_cost.add(sample)
   @total.add(sample)
 }
 

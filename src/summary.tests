@@ -1,5 +1,8 @@
+import ./field { combine }
 import ./samples { samples_of, short_run }
-import ./sky { Weather }
+import ./sky { Sky, Weather }
+import ./tracker { Settings }
+import ./units { Limits, VoltageStep, Volts }
 
 fn expect_meter(meter: Meter, samples: [Sample]) {
   expect meter.ticks == samples.size
@@ -57,4 +60,43 @@ test "the stretches are the unbroken runs of ticks on a local peak" {
     gaps = part.filter_map(sample => sample.available.power - (try sample.local_peak).power)
     expect stretches[at].widest_gap.watts() == gaps.max()
   }
+}
+
+// The same half minute as `short_run`, in fewer ticks.
+const coarse_run = Scenario { ..short_run, tick_length: 2s, ticks: 15 }
+
+test "the cost of the limits is what each tick's whole curve has over its part within them" {
+  limits = Limits { low: 100, high: 110 }
+  scenario = Scenario { ..coarse_run, tracker: Settings { ..coarse_run.tracker, limits } }
+  sky = Sky(scenario.weather)
+  var below = 0, above = 0, within = 0
+  for tick in 0..15 {
+    strings = scenario.field.solve_strings(scenario.field.lights(sky, 2s * tick))
+    peak = combine(strings, Limits { low: 0, high: 10_000 }).global_peak()
+    available = combine(strings, limits).global_peak().power.units
+    within += available
+    if peak.voltage < 100 { below += peak.power.units - available }
+    if peak.voltage > 110 { above += peak.power.units - available }
+  }
+
+  cost = summarize(scenario, 1).limit_cost
+  expect below > 0 and above > 0
+  expect (cost.below, cost.above, cost.within) == (below, above, within)
+  expect cost.at_any_voltage == below + above + within
+}
+
+// Up to 200 V, which is past the field's open circuit.
+type Tenths = Int where 0 <= it <= 2000
+
+test "the energy at any voltage doesn't depend on the limits or the tracker" (
+  ends: (Tenths, Tenths),
+  step: VoltageStep,
+  grid_step: VoltageStep,
+  spare_ticks: u8,
+) {
+  limits = Limits { low: Volts.units(min(ends.0, ends.1)), high: Volts.units(max(ends.0, ends.1)) }
+  sweep_interval = tracker.grid_size(limits, grid_step) + 1 + Int(spare_ticks)
+  other = Scenario { ..coarse_run, tracker: Settings { limits, step, grid_step, sweep_interval } }
+  expect summarize(other, 1).limit_cost.at_any_voltage
+    == summarize(coarse_run, 1).limit_cost.at_any_voltage
 }

@@ -7,7 +7,7 @@ import ./units { Limits, seconds }
 // Writes a row for each tick, as the run goes.
 pub fn write_series<E>(scenario: Scenario, write: fn([u8]) fails E) {
   write("time_s,light_w_m2,move,voltage_v,harvested_w,available_w,best_voltage_v,local_peak_v\n")
-  simulation.run(scenario, sample => write(series_row(sample)))
+  simulation.run(scenario, looks_past_limits: false, sample => write(series_row(sample)))
 }
 
 fn series_row(sample: Sample) -> Text {
