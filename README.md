@@ -24,7 +24,8 @@ seconds on four cores. The time grows with the rows and the ticks. A bad option 
 output that can't be written exits with 1.
 
 **`report`** prints a timeline of available and harvested power, each sweep, the stretches on a
-local peak, and where the energy went. Here are parts of the first example:
+local peak, where the energy went, and what the inverter's limits cost. Here are parts of the first
+example:
 
     From s  Available W  Harvested W  # harvested, - lost
       60.0       5048.4       4232.9  ######-                         sweep
@@ -38,6 +39,18 @@ local peak, and where the energy went. Here are parts of the first example:
     Lost in sweeps            61.072 Wh    3.00%
     Lost on local peaks       42.339 Wh    2.08%
     Lost in other tracking     8.964 Wh    0.44%
+
+    Cost of the limits, 250.0 to 750.0 V
+    At any voltage          2038.475 Wh  100.00%
+    Lost below the limits      0.210 Wh    0.01%
+    Lost above the limits      0.000 Wh    0.00%
+    Left within the limits  2038.265 Wh   99.99%
+
+"Available" only counts what's within the limits, so read that last part when you choose a string
+length. A tick's power at any voltage is the most that the field gives at one multiple of 0.1 V from
+0 to 10000 V, the widest limits allowed. Nothing above 10000 V is counted. What that has over the
+available power is lost below the limits if its voltage is under the lower limit, and otherwise above
+them. Each figure is rounded by itself, so the last digits may not add up.
 
 **`series`** prints every tick as CSV:
 

@@ -25,16 +25,45 @@ test "curve prints each string's current and the field's power" with scenarios {
   })
 }
 
+const golden = embed "golden/"
+
+fn golden_text(name: Str) -> Text {
+  file = golden.first_where(file => file.0 == name) else panic("{name} is in golden/")
+  file.1.utf8_lossy()
+}
+
 // A shadow's edge leaves the tracker on a local peak from 46 s until the sweep at 60 s.
 const stuck_run = "--rows 1 --modules 4 --cloud-size 30 --cloud-edge 2 --wind-speed 0.2 --seed 2 "
   + "--min-voltage 20 --max-voltage 140 --step 3 --grid-step 10 "
   + "--tick 500ms --sweep-interval 30s --duration 80s"
 
-const stuck_report: [u8] = embed "golden/stuck.txt"
-
 test "report shows the tracker sitting on a local peak" with scenarios {
   with_tool(() => {
-    expect run_command("report {stuck_run}") == CommandResult { stdout: stuck_report.utf8_lossy() }
+    expect run_command("report {stuck_run}") == CommandResult { stdout: golden_text("stuck.txt") }
+  })
+}
+
+test "report ends with the cost of the limits" with scenarios {
+  with_tool(() => {
+    (name, options) = each(
+      ("long_strings.txt", "--modules 30 --cloud-cover 0 --tick 1s --grid-step 250 --duration 6s"),
+      ("short_strings.txt", "--modules 6 --cloud-cover 0 --tick 1s --grid-step 250 --duration 6s"),
+      ("clear_sky.txt", "--cloud-cover 0 --tick 1s --grid-step 180 --duration 6s"),
+      (
+        "narrow_limits.txt",
+        "--min-voltage 580 --max-voltage 620 --tick 10s --sweep-interval 120s --duration 120s",
+      ),
+      (
+        "equal_limits.txt",
+        "--cloud-cover 0 --min-voltage 650 --max-voltage 650 --tick 1s --duration 3s",
+      ),
+      ("dark.txt", "--sunlight 0 --tick 1s --grid-step 250 --duration 6s"),
+      (
+        "past_ceiling.txt",
+        "--rows 1 --modules 400 --cloud-cover 0 --tick 1s --grid-step 250 --duration 2s",
+      ),
+    )
+    expect run_command("report {options}") == CommandResult { stdout: golden_text(name) }
   })
 }
 
@@ -228,7 +257,7 @@ fn lost_text(ticks: [Tick]) -> Text {
   watt_hours_text(ticks.sum(tick => tick.available - tick.harvested))
 }
 
-// The words on each line of one of a report's four parts, after its title.
+// The words on each line of one of a report's five parts, after its title.
 fn report_part(report: Str, part: Size) -> List<List<Text>> {
   report.split_text("\n\n")
     .list()[part]

@@ -13,7 +13,13 @@ data Report { scenario: Scenario, summary: Summary }
 // Runs the scenario. Stretches that are shorter than `min_stretch` are counted but not listed.
 pub fn text(scenario: Scenario, min_stretch: Duration) -> Text {
   report = Report { scenario, summary: summarize(scenario, timeline_lines) }
-  [report.timeline(), report.sweeps(), report.stretches(min_stretch), report.totals()].join("\n")
+  [
+    report.timeline(),
+    report.sweeps(),
+    report.stretches(min_stretch),
+    report.totals(),
+    report.limit_cost(),
+  ].join("\n")
 }
 
 fn Report.timeline(self) -> Text {
@@ -108,26 +114,38 @@ fn Report.totals(self) -> Text {
   total = @summary.total
   in_sweeps = @summary.sweeps.sum(sweep => sweep.meter.lost())
   on_local_peaks = @summary.stretches.sum(stretch => stretch.meter.lost())
-  rows = [
-    @total_row("Available", total.available),
-    @total_row("Harvested", total.harvested),
-    @total_row("Lost in sweeps", in_sweeps),
-    @total_row("Lost on local peaks", on_local_peaks),
-    @total_row("Lost in other tracking", total.lost() - in_sweeps - on_local_peaks),
-  ]
-
-  "Energy over {@time_text(@length(total))} s\n"
-    + unicode.format_table(rows, [:left, :right, :right])
+  "Energy over {@time_text(@length(total))} s\n" + @energy_table([
+    ("Available", total.available),
+    ("Harvested", total.harvested),
+    ("Lost in sweeps", in_sweeps),
+    ("Lost on local peaks", on_local_peaks),
+    ("Lost in other tracking", total.lost() - in_sweeps - on_local_peaks),
+  ])
 }
 
-fn Report.total_row(self, name: Str, energy: Energy) -> List<Text> {
-  var row: List<Text> = [name, "{@energy_text(energy)} Wh"]
-  available = @summary.total.available
-  if available > 0 {
-    row.push("{(100.0 * F64(energy) / F64(available)).to_fixed(2)}%")
-  }
+fn Report.limit_cost(self) -> Text {
+  cost = @summary.limit_cost
+  "Cost of the limits, {cost.limits.low} to {cost.limits.high} V\n" + @energy_table([
+    ("At any voltage", cost.at_any_voltage),
+    ("Lost below the limits", cost.below),
+    ("Lost above the limits", cost.above),
+    ("Left within the limits", cost.within),
+  ])
+}
 
-  row
+// Each line has its share of the first line's energy, unless that's zero.
+fn Report.energy_table(self, lines: [(Str, Energy)]) -> Text {
+  (_, whole) = lines[0]
+  rows = lines.map(((name, energy)) => {
+    var row: List<Text> = [name, "{@energy_text(energy)} Wh"]
+    if whole > 0 {
+      row.push("{(100.0 * F64(energy) / F64(whole)).to_fixed(2)}%")
+    }
+
+    row
+  })
+
+  unicode.format_table(rows, [:left, :right, :right])
 }
 
 fn Report.length(self, meter: Meter) -> Duration { @scenario.tick_length * meter.ticks }

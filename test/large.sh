@@ -19,6 +19,12 @@ expect_lines 3 series --rows 10000 --modules 20 --cells 1000 --bypass-diodes 100
   --photocurrent 1000 --sunlight 2000 --series-resistance 0 --ideality 10 --cloud-cover 0 \
   --min-voltage 9990 --max-voltage 10000 --duration 200ms
 
+# A report also looks at every voltage up to 10000 V, which these strings all reach.
+expect_lines 22 report --rows 1 --modules 10000 --duration 100ms
+expect_lines 22 report --rows 10000 --modules 20 --cells 1000 --bypass-diodes 1000 \
+  --photocurrent 1000 --sunlight 2000 --series-resistance 0 --ideality 10 --cloud-cover 0 \
+  --duration 100ms
+
 # The widest limits, and the longest run in the strongest wind.
 expect_lines 100002 curve --min-voltage 0 --max-voltage 10000
 expect_lines 366 series --duration 8760h --tick 24h --sweep-interval 2400h \

@@ -57,3 +57,9 @@ Harvested                8.786 Wh   83.01%
 Lost in sweeps           0.836 Wh    7.90%
 Lost on local peaks      0.922 Wh    8.71%
 Lost in other tracking   0.040 Wh    0.38%
+
+Cost of the limits, 20.0 to 140.0 V
+At any voltage          10.584 Wh  100.00%
+Lost below the limits    0.000 Wh    0.00%
+Lost above the limits    0.000 Wh    0.00%
+Left within the limits  10.584 Wh  100.00%
