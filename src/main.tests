@@ -98,6 +98,16 @@ test "series names the local peak while the tracker is on it" with scenarios {
   })
 }
 
+// The bump is at 215.3 V, and the tracker goes on to the global peak at 252.8 V.
+test "series marks no tick of a climb that steps over a bump" with scenarios {
+  with_tool(() => {
+    expect run_command(
+      "series --rows 1 --modules 8 --wind-speed 0 --cloud-size 30 --cloud-edge 5 --seed 33 "
+        + "--min-voltage 100 --max-voltage 300 --grid-step 250 --step 10 --duration 2s"
+    ) == CommandResult { stdout: golden_text("over_a_bump.csv") }
+  })
+}
+
 // At a few milliamperes, a step of 0.1 V often leaves the rounded power as it was.
 test "a small module under a clear sky has no local peak" with scenarios {
   with_tool(() => {

@@ -43,6 +43,19 @@ test "a ripple that the tracker steps over doesn't hold it" {
   expect local_peaks([1, 4, 3, 6, 9], 0.2) == "- - - - -"
 }
 
+test "a climbing tracker is judged by the hill where it would settle, however far away that is" {
+  // Each of 49,998 steps of 0.2 V lands on a hill of its own, a little higher than the last. Then
+  // there's a dip that stops the tracker, and the global peak.
+  var rising: List<Power> =
+    List.filled_by(99_997, at => if at % 2 == 0 { Power(at + 1) } else { 0 })
+  rising.append([0, 1, 1, 200_000])
+  limits = Limits { low: 0, high: 10_000 }
+  expect PowerCurve(limits, rising).local_peak_at(0, 0.2, 0.2)
+    == OperatingPoint { voltage: 9999.6, power: 99_997 }
+  expect PowerCurve(limits, rising.reversed()).local_peak_at(10_000, 9999.8, 0.2)
+    == OperatingPoint { voltage: 0.4, power: 99_997 }
+}
+
 test "level ground is only a peak if it falls away on both sides" {
   expect local_peaks([1, 1, 2, 2, 9, 3, 3, 3], 0.1) == "- - - - - - - -"
   expect local_peaks([1, 1, 5, 5, 2, 1, 9], 0.1) == "10.2 10.2 10.2 10.2 10.2 10.2 -"

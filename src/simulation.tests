@@ -1,7 +1,7 @@
 import ./model
 import ./samples { curve_of, samples_of, short_run }
 import ./strings { Module }
-import ./units { Limits, Volts }
+import ./units { Limits, Volts, Watts }
 
 fn under(weather: Weather) -> List<Sample> { samples_of(Scenario { ..short_run, weather }) }
 
@@ -129,6 +129,33 @@ test "in steady light, a tracker is marked just if the hill that it circles on i
   top = model_hilltop(heights, (best.voltage - curve.limits.low).units)
   expected: Power? = if heights.any(height => height > top) { Power(top) } else { none }
   for sample in settled { expect sample.local_peak?.power == expected }
+}
+
+// The limits and the grid are whole steps apart, so no step is cut short, and no two powers tie.
+test "in steady light, a climbing tracker already has the mark that it ends up with" (
+  heights: Heights,
+  step: Tenths,
+  steps_per_grid_step: Tenths,
+) {
+  size = (heights.size - 1) * step + 1
+  curve =
+    curve_of(List.filled_by(size, at => { Watts.units(heights[at % heights.size] * 1000 + at) }))
+
+  var tracker = Tracker(Settings {
+    limits: curve.limits,
+    step: Volts.units(step),
+    grid_step: Volts.units(step * steps_per_grid_step),
+    sweep_interval: 1000,
+  })
+
+  var marks = List<OperatingPoint?>()
+  for tick in 0..120 {
+    sample = Sample(100ms * tick, 0.0, tracker, curve)
+    if sample.move.is_tracking { marks.push(sample.local_peak) }
+    tracker.advance(sample.harvested)
+  }
+
+  expect marks.size > 30 and marks.all(mark => mark == marks[marks.size - 1])
 }
 
 test "a long run is one tracker's, which keeps its schedule and its step to the end" {
