@@ -93,12 +93,45 @@ fn PowerCurve.hilltop(self, voltage: Voltage) -> OperatingPoint {
   })
 }
 
+// Where steps that all go one way from `voltage` stop gaining power, however many that takes.
+spec fn PowerCurve.end_of_climb(self, voltage: Voltage, step: Volts) -> Voltage {
+  decreases if step > 0 {
+    @limits.high.units - voltage.units
+  } else {
+    voltage.units - @limits.low.units
+  }
+
+  if not @limits.has(voltage) { return voltage }
+  next = max(@limits.low, min(voltage + step, @limits.high))
+  if @power_at(next) > @power_at(voltage) { @end_of_climb(next, step) } else { voltage }
+}
+
+// A tracker goes on if its last step gained, turns back if it lost, and stays if it did neither.
+spec fn PowerCurve.destination(
+  self,
+  previous: Voltage,
+  voltage: Voltage,
+  step: VoltageStep,
+) -> Voltage {
+  onward: Volts = if voltage > previous { step } else { -step }
+  if not (@limits.has(previous) and @limits.has(voltage)) {
+    voltage
+  } else if @power_at(voltage) > @power_at(previous) {
+    @end_of_climb(voltage, onward)
+  } else if @power_at(voltage) < @power_at(previous) {
+    @end_of_climb(previous, -onward)
+  } else {
+    min(previous, voltage)
+  }
+}
+
 // The voltage that a tracker would come to circle if the light stayed as it is, when it has just
 // stepped from `previous` to `voltage`. It goes on the way that the power rose, while each step
 // gains. It only measures where it lands, so it misses any higher ground between its steps.
 fn PowerCurve.settle(self, previous: Voltage, voltage: Voltage, step: VoltageStep) -> Voltage {
   require @limits.has(previous), @limits.has(voltage)
   claim @limits.has(result) and @power_at(result) >= @power_at(voltage)
+  claim result == @destination(previous, voltage, step)
   claim if @circles(voltage, previous, step) { result == voltage }
   claim if @circles(previous, voltage, step) { result == previous }
 
@@ -108,6 +141,9 @@ fn PowerCurve.settle(self, previous: Voltage, voltage: Voltage, step: VoltageSte
   var best = if @power_at(voltage) > @power_at(previous) { voltage } else { previous }
   is_going_up = best == max(previous, voltage)
   loop {
+    invariant @end_of_climb(best, if is_going_up { step } else { -step })
+      == @destination(previous, voltage, step)
+
     reach = @limits.around(best, step)
     next = if is_going_up { reach.high } else { reach.low }
     if @power_at(next) <= @power_at(best) { return best }
@@ -154,6 +190,16 @@ pub fn PowerCurve.local_peak_at(
       result == if top.power * 100 < @global_peak().power * 99 { top } else { none }
     }
   }
+
+  // One that's still climbing is judged by the hill where it would settle, however far away.
+  spec end = @destination(previous, voltage, step)
+  claim @limits.has(end)
+    and result
+      == if @power_at(end) > 0 and @hilltop(end).power * 100 < @global_peak().power * 99 {
+        @hilltop(end)
+      } else {
+        none
+      }
 
   settled = @settle(previous, voltage, step)
 

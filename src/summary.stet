@@ -54,6 +54,7 @@ pub fn summarize(scenario: Scenario, max_periods: Int) -> Summary {
 
   simulation.run(scenario, looks_past_limits: true, sample => {
     invariant summary.other_loss() >= 0
+    invariant summary.limit_cost.within == summary.total.available
 
     summary.add(sample)
   })
@@ -65,6 +66,7 @@ fn Summary.add(edit self, sample: Sample) {
   claim @total.ticks == old @total.ticks + 1
   claim @total.available == old @total.available + sample.available.power.units
   claim @total.harvested == old @total.harvested + sample.harvested.units
+  claim @limit_cost.within == old @limit_cost.within + sample.available.power.units
 
   // A tick's loss is counted once: in a sweep, in a stretch, or else as other loss.
   claim @other_loss() - (old self).other_loss()
