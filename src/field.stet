@@ -32,13 +32,34 @@ pub fn Field.solve_strings(self, lights: [List<Irradiance>]) -> List<StringCurve
   lights.map(row => StringCurve(@module, row))
 }
 
+spec fn total_current(strings: [StringCurve], volts: F64) -> F64 {
+  last = strings.last() else return 0.0
+  last.added_to(total_current(strings[..strings.size - 1], volts), volts)
+}
+
+// What the strings give at one voltage, which has nothing to do with any limits.
+pub spec fn power_of(strings: [StringCurve], voltage: Voltage) -> Power {
+  to_power(F64(voltage) * total_current(strings, F64(voltage)))
+}
+
 // Strings in parallel share one voltage, and their currents add up.
 pub fn combine(strings: [StringCurve], limits: Limits) -> PowerCurve {
   claim result.limits == limits
+  claim every voltage: Voltage {
+    if limits.has(voltage) { result.power_at(voltage) == power_of(strings, voltage) }
+  }
 
   voltages = limits.voltages().map(voltage => F64(voltage))
   var currents = List.filled(voltages.size, 0.0)
-  for string in strings { string.add_currents(voltages, edit currents) }
+  for done, string in strings {
+    invariant currents.size == voltages.size
+    invariant every at, volts in voltages {
+      identical(currents[at], total_current(strings[..done], volts))
+    }
+
+    string.add_currents(voltages, edit currents)
+  }
+
   PowerCurve(limits, List.filled_by(voltages.size, at => to_power(voltages[at] * currents[at])))
 }
 

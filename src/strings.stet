@@ -100,14 +100,58 @@ pub fn StringCurve.new(module: Module, lights: [Irradiance]) -> StringCurve {
 
 pub fn StringCurve.open_circuit_voltage(self) -> F64 { @points[@points.size - 1].voltage }
 
+// The first of the points from `from` on that's above the voltage, or else the number of points.
+spec fn StringCurve.point_above(self, voltage: F64, from: Int) -> Int {
+  decreases @points.size - from
+  claim result >= from
+
+  if 0 <= from < @points.size and @points[from].voltage <= voltage {
+    @point_above(voltage, from + 1)
+  } else {
+    from
+  }
+}
+
+// A total, once the string's current at this voltage has been added to it.
+pub spec fn StringCurve.added_to(self, total: F64, voltage: F64) -> F64 {
+  next = @point_above(voltage, 1)
+  if next >= @points.size { return total }
+  total + chord_current(@points[next - 1], @points[next], voltage)
+}
+
 // Adds the string's current at each of `voltages` to the total in the same position. The voltages
 // must be rising, and not negative. From open circuit up, a blocking diode stops all current.
 pub fn StringCurve.add_currents(self, voltages: [F64], edit totals: [F64]) {
   require voltages.size == totals.size
+  proved require every i in 0..voltages.size {
+    every j in i + 1..voltages.size { voltages[i] <= voltages[j] }
+  }
+
+  claim every at, voltage in voltages {
+    identical(totals[at], @added_to((old totals)[at], voltage))
+  }
 
   var next = 1
   for at, voltage in voltages {
-    while next < @points.size and @points[next].voltage <= voltage { next += 1 }
+    invariant next >= 1
+    invariant every i in 0..at {
+      identical(totals[i], @added_to((old totals)[i], voltages[i]))
+    }
+
+    invariant every i in at..voltages.size { identical(totals[i], (old totals)[i]) }
+    invariant every i in at..voltages.size {
+      @point_above(voltages[i], 1) == @point_above(voltages[i], next)
+    }
+
+    while next < @points.size and @points[next].voltage <= voltage {
+      invariant next >= 1
+      invariant every i in at..voltages.size {
+        @point_above(voltages[i], 1) == @point_above(voltages[i], next)
+      }
+
+      next += 1
+    }
+
     if next == @points.size { return }
     totals[at] += chord_current(@points[next - 1], @points[next], voltage)
   }

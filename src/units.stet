@@ -23,6 +23,7 @@ pub fn Limits.has(self, voltage: Volts) -> Bool { @low <= voltage <= @high }
 // Every voltage within the limits, in rising order.
 pub fn Limits.voltages(self) -> List<Volts> {
   claim result.size == @high.units - @low.units + 1
+  claim every at, voltage in result { voltage.units == @low.units + at }
 
   List.filled_by(@high.units - @low.units + 1, at => @low + Volts.units(at))
 }
