@@ -33,6 +33,8 @@ pub fn Field.solve_strings(self, lights: [List<Irradiance>]) -> List<StringCurve
 }
 
 spec fn total_current(strings: [StringCurve], volts: F64) -> F64 {
+  claim if every string in strings { string.is_open_at(volts) } { result == 0.0 }
+
   last = strings.last() else return 0.0
   last.added_to(total_current(strings[..strings.size - 1], volts), volts)
 }
@@ -63,9 +65,24 @@ pub fn combine(strings: [StringCurve], limits: Limits) -> PowerCurve {
   PowerCurve(limits, List.filled_by(voltages.size, at => to_power(voltages[at] * currents[at])))
 }
 
+// Whether the strings give no more at any voltage from 0 to 10000 V, and less at every lower one.
+pub spec fn is_peak_at_any_voltage(strings: [StringCurve], peak: OperatingPoint) -> Bool {
+  peak.power == power_of(strings, peak.voltage) and every voltage: Voltage {
+    power_of(strings, voltage) <= peak.power
+      and if voltage < peak.voltage { power_of(strings, voltage) < peak.power }
+  }
+}
+
 // The strings' highest point within the widest limits, where the lowest voltage wins a tie. `curve`
 // is theirs within the inverter's limits, so only the voltages on either side need working out.
 pub fn peak_at_any_voltage(strings: [StringCurve], curve: PowerCurve) -> OperatingPoint {
+  proved require every voltage: Voltage {
+    if curve.limits.has(voltage) { curve.power_at(voltage) == power_of(strings, voltage) }
+  }
+
+  claim is_peak_at_any_voltage(strings, result)
+  claim result.power >= curve.global_peak().power
+
   top = top_voltage(strings)
   below = combine(strings, Limits { low: 0, high: min(curve.limits.low, top) }).global_peak()
   within = curve.global_peak()
@@ -77,10 +94,28 @@ pub fn peak_at_any_voltage(strings: [StringCurve], curve: PowerCurve) -> Operati
 
 // The highest voltage that's worth trying, since no string gives any current past open circuit.
 fn top_voltage(strings: [StringCurve]) -> Voltage {
-  var volts = 0.0
-  for string in strings { volts = max(volts, string.open_circuit_voltage()) }
-  tenths = (volts * 10.0).ceil().to_int() else panic("a string's voltage is finite")
-  min(Volts.units(tenths), widest_limits.high)
+  claim every voltage: Voltage {
+    if voltage > result { power_of(strings, voltage) == 0 }
+  }
+
+  var top: Voltage = 0
+  for done, string in strings {
+    invariant top == widest_limits.high
+      or every earlier in strings[..done] { earlier.is_open_at(F64(top)) }
+
+    while top < widest_limits.high and not string.is_open_at(F64(top)) {
+      invariant top == widest_limits.high
+        or every earlier in strings[..done] { earlier.is_open_at(F64(top)) }
+
+      top = min(top + 1, widest_limits.high)
+    }
+  }
+
+  prove every voltage: Voltage {
+    if voltage > top { total_current(strings, F64(voltage)) == 0.0 }
+  }
+
+  top
 }
 
 fn to_power(watts: F64) -> Power {

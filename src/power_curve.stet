@@ -34,6 +34,9 @@ pub spec fn PowerCurve.is_highest(self, point: OperatingPoint, range: Limits) ->
 fn PowerCurve.highest_in(self, range: Limits) -> OperatingPoint {
   require @limits.has(range.low), @limits.has(range.high)
   claim @is_highest(result, range)
+  claim every lower: Voltage {
+    if range.low <= lower < result.voltage { @power_at(lower) < result.power }
+  }
 
   first = range.low.units - @limits.low.units
   last = range.high.units - @limits.low.units
@@ -47,6 +50,9 @@ fn PowerCurve.highest_in(self, range: Limits) -> OperatingPoint {
 
 pub fn PowerCurve.global_peak(self) -> OperatingPoint {
   claim @is_highest(result, @limits)
+  claim every lower: Voltage {
+    if @limits.low <= lower < result.voltage { @power_at(lower) < result.power }
+  }
 
   @highest_in(@limits)
 }

@@ -1,7 +1,7 @@
 // Runs the tracker against the field, one tick at a time.
 import parallel
 import ./cell { Irradiance }
-import ./field { Field, combine, peak_at_any_voltage }
+import ./field { Field, combine, is_peak_at_any_voltage, peak_at_any_voltage }
 import ./power_curve { OperatingPoint, PowerCurve }
 import ./sky { Elapsed, Sky, Weather }
 import ./tracker { Move, Settings, Tracker }
@@ -130,6 +130,15 @@ pub fn run<E>(scenario: Scenario, looks_past_limits: Bool, record: fn(Sample) fa
     curve.is_highest(sample.available, settings.limits)
       and sample.harvested == curve.power_at(sample.voltage)
       and if sample.local_peak is some(peak) { curve.is_peak(peak) }
+  }
+
+  // Its peak at any voltage only depends on the field, the weather and the time.
+  claim before deliver(sample, _) {
+    lights = scenario.field.lights(Sky(scenario.weather), sample.time)
+    match sample.unlimited {
+      some(peak) => is_peak_at_any_voltage(scenario.field.solve_strings(lights), peak)
+      none => not looks_past_limits
+    }
   }
 
   // The tracker measures what the field gave it.

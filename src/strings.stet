@@ -100,10 +100,24 @@ pub fn StringCurve.new(module: Module, lights: [Irradiance]) -> StringCurve {
 
 pub fn StringCurve.open_circuit_voltage(self) -> F64 { @points[@points.size - 1].voltage }
 
+// Whether the string gives no current from this voltage up.
+pub fn StringCurve.is_open_at(self, voltage: F64) -> Bool {
+  claim result == every point in @points { point.voltage <= voltage }
+
+  for point in reverse @points {
+    if not (point.voltage <= voltage) { return false }
+  }
+
+  true
+}
+
 // The first of the points from `from` on that's above the voltage, or else the number of points.
 spec fn StringCurve.point_above(self, voltage: F64, from: Int) -> Int {
   decreases @points.size - from
   claim result >= from
+  claim if from >= 0 and every point in @points { point.voltage <= voltage } {
+    result >= @points.size
+  }
 
   if 0 <= from < @points.size and @points[from].voltage <= voltage {
     @point_above(voltage, from + 1)
