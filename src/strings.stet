@@ -147,18 +147,11 @@ pub fn StringCurve.add_currents(self, voltages: [F64], edit totals: [F64]) {
 
   var next = 1
   for at, voltage in voltages {
-    invariant next >= 1
-    invariant every i in 0..at {
-      identical(totals[i], @added_to((old totals)[i], voltages[i]))
-    }
-
-    invariant every i in at..voltages.size { identical(totals[i], (old totals)[i]) }
     invariant every i in at..voltages.size {
       @point_above(voltages[i], 1) == @point_above(voltages[i], next)
     }
 
     while next < @points.size and @points[next].voltage <= voltage {
-      invariant next >= 1
       invariant every i in at..voltages.size {
         @point_above(voltages[i], 1) == @point_above(voltages[i], next)
       }
