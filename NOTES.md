@@ -32,8 +32,8 @@ None.
   edges, and wide edges run together.
 - Voltages are multiples of 0.1 V. The inverter reaches its command at once, and measures power
   exactly.
-- Power is counted to 1 mW, so a field of a few milliamperes may stall the tracker on a slope. That's
-  counted as lost in other tracking.
+- Power is counted to 1 mW, so a field of a few milliamperes may stall the tracker on a slope.
+  That's counted as lost in other tracking.
 - "Available" is the best at one voltage within the limits. Power that's lost to mismatch between
   strings, or that lies outside the limits, isn't counted against the tracker.
 - A tick's power at any voltage is the most that the field gives at one multiple of 0.1 V from 0 to
@@ -53,6 +53,9 @@ None.
   leaves the power as it was.
 - A limit counts as a local peak if the power rises toward it. Zero power never does, and nor does
   level ground partway up a slope.
+- Where a tracker would settle is foreseen only as far as its first step that doesn't gain. If a
+  limit cuts a step short, the whole step back may take it to another hill, and its mark only
+  changes then.
 - The report lists only the stretches that last `--min-stretch`, which is 1 s by default. Its totals
   and `series` include the shorter ones.
 - The options' ranges are far wider than real equipment needs, and keep the arithmetic finite.
