@@ -1,7 +1,9 @@
 # Notes
 
 ## Open questions about the spec
-None.
+- Is a tracker that's stranded past open circuit "climbing"? It steps down through no power, and may
+  end up on a local peak. It's taken not to be, so that such runs print what they did: it isn't
+  marked while both ends of its last step have no power.
 
 ## Rules that must always hold
 1. The tracker never commands a voltage outside the inverter's limits.
@@ -11,11 +13,18 @@ None.
 5. A string's curve obeys the diode equation, with shaded modules bypassed.
 6. The tracker is only said to sit on a local peak when there's a higher peak beyond a valley. While
    it circles on such a hill in steady light, every tick is marked. A tracker that's still climbing
-   is judged by the hill where it would settle, however many steps away that is.
+   is judged by the hill where its own moves would end up circling in steady light, however many
+   steps away that is, short steps and turns at a limit included. Peaks are judged on what the
+   inverter takes, so a hill that reaches the power rating is never a local peak.
 7. The same options always give the same output.
 8. Before rounding, the energy lost below the limits, lost above them and left within them adds up
    exactly to the energy at any voltage, and none of them is negative.
 9. The energy at any voltage doesn't depend on the inverter's limits or on the tracker's settings.
+10. No tick harvests more than the power rating, or than its voltage times the current rating.
+11. Before rounding, the harvest, the two kinds of clipping and the three losses add up exactly to
+    the available energy, and none is negative.
+12. Each row of `size` agrees with the report for that `--max-power`, whatever other ratings are
+    listed.
 
 ## Other rules
 - Cells are at 25 °C, and have no reverse breakdown. The sun doesn't move, and rows don't shade each
@@ -53,9 +62,19 @@ None.
   leaves the power as it was.
 - A limit counts as a local peak if the power rises toward it. Zero power never does, and nor does
   level ground partway up a slope.
-- Where a tracker would settle is foreseen only as far as its first step that doesn't gain. If a
-  limit cuts a step short, the whole step back may take it to another hill, and its mark only
-  changes then.
+- A tracker's moves are foreseen as if both ends of its last step had been measured in this tick's
+  light. They end up repeating, and its hill is that of the best voltage among those that repeat,
+  even if they run from one limit to the other. The lowest voltage wins a tie. So a marked tracker
+  may harvest more than its local peak on its way there.
+- At each voltage the inverter takes the least of the field's power, the power rating, and that
+  voltage times the current rating. That's what is harvested, and what the tracker measures.
+- A tick's usable power is the most that the inverter would take at one voltage within the limits.
+  What the available power has over that is clipped: by power if the usable power equals the power
+  rating, and otherwise by current. The three losses are counted from the usable power.
+- The stretches table's global peak is the usable power, at the lowest voltage that gives it.
+- The available power, `best_voltage_v`, the cost of the limits and `curve` ignore the ratings.
+- `size` adds up both kinds of clipping before it rounds, so its last digit may differ from the sum
+  of a report's two lines.
 - The report lists only the stretches that last `--min-stretch`, which is 1 s by default. Its totals
   and `series` include the shorter ones.
 - The options' ranges are far wider than real equipment needs, and keep the arithmetic finite.
