@@ -108,6 +108,16 @@ test "series marks no tick of a climb that steps over a bump" with scenarios {
   })
 }
 
+// The limit at 164 V is a local peak, but the whole step back from it is on the global peak's hill.
+test "series marks no tick of a climb that a limit cuts short" with scenarios {
+  with_tool(() => {
+    expect run_command(
+      "series --rows 1 --modules 8 --wind-speed 0 --cloud-size 30 --cloud-edge 5 "
+        + "--min-voltage 63 --max-voltage 164 --grid-step 100 --step 10 --duration 800ms"
+    ) == CommandResult { stdout: golden_text("short_step.csv") }
+  })
+}
+
 // At a few milliamperes, a step of 0.1 V often leaves the rounded power as it was.
 test "a small module under a clear sky has no local peak" with scenarios {
   with_tool(() => {

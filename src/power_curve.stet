@@ -99,72 +99,95 @@ fn PowerCurve.hilltop(self, voltage: Voltage) -> OperatingPoint {
   })
 }
 
-// Where steps that all go one way from `voltage` stop gaining power, however many that takes.
-spec fn PowerCurve.end_of_climb(self, voltage: Voltage, step: Volts) -> Voltage {
-  decreases if step > 0 {
-    @limits.high.units - voltage.units
+// The two ends of a tracker's latest step. In steady light, they decide all its later moves.
+pub data Leg { from: Voltage, to: Voltage }
+
+// The step that a tracker takes next in steady light. It goes on if it gained, and otherwise turns
+// back, as it does at a limit. Where there's no power, it goes down.
+pub fn PowerCurve.next_leg(self, leg: Leg, step: VoltageStep) -> Leg {
+  require @limits.has(leg.from), @limits.has(leg.to)
+  claim result.from == leg.to and @limits.has(result.to)
+
+  power = @power_at(leg.to)
+  goes_up = if leg.to == @limits.low {
+    true
+  } else if leg.to == @limits.high or power == 0 {
+    false
   } else {
-    voltage.units - @limits.low.units
+    (leg.to > leg.from) == (power > @power_at(leg.from))
   }
 
-  if not @limits.has(voltage) { return voltage }
-  next = max(@limits.low, min(voltage + step, @limits.high))
-  if @power_at(next) > @power_at(voltage) { @end_of_climb(next, step) } else { voltage }
+  reach = @limits.around(leg.to, step)
+  Leg { from: leg.to, to: if goes_up { reach.high } else { reach.low } }
 }
 
-// A tracker goes on if its last step gained, turns back if it lost, and stays if it did neither.
-spec fn PowerCurve.destination(
-  self,
-  previous: Voltage,
-  voltage: Voltage,
-  step: VoltageStep,
-) -> Voltage {
-  onward: Volts = if voltage > previous { step } else { -step }
-  if not (@limits.has(previous) and @limits.has(voltage)) {
-    voltage
-  } else if @power_at(voltage) > @power_at(previous) {
-    @end_of_climb(voltage, onward)
-  } else if @power_at(voltage) < @power_at(previous) {
-    @end_of_climb(previous, -onward)
-  } else {
-    min(previous, voltage)
+// The tracker's latest step, once it has made this many more moves in steady light.
+spec fn PowerCurve.leg_after(self, start: Leg, step: VoltageStep, moves: Int) -> Leg {
+  decreases moves
+
+  if moves <= 0 { return start }
+  leg = @leg_after(start, step, moves - 1)
+  if @limits.has(leg.from) and @limits.has(leg.to) { @next_leg(leg, step) } else { leg }
+}
+
+// Whether `voltage` gives more power than `other`, or as much and is no higher.
+spec fn PowerCurve.is_as_good(self, voltage: Voltage, other: Voltage) -> Bool {
+  @limits.has(voltage)
+    and @limits.has(other)
+    and (@power_at(voltage) > @power_at(other)
+      or (@power_at(voltage) == @power_at(other) and voltage <= other))
+}
+
+// Whether the tracker comes back to a step that it has taken before, so that it repeats that lap
+// for ever, and `center` is the best voltage of the lap.
+spec fn PowerCurve.ends_up_circling(self, start: Leg, step: VoltageStep, center: Voltage) -> Bool {
+  any first: Int {
+    any end: Int {
+      0 <= first < end
+        and @leg_after(start, step, first) == @leg_after(start, step, end)
+        and any moves in first..end { @leg_after(start, step, moves).to == center }
+        and every moves in first..end { @is_as_good(center, @leg_after(start, step, moves).to) }
+    }
   }
 }
 
-// The voltage that a tracker would come to circle if the light stayed as it is, when it has just
-// stepped from `previous` to `voltage`. It goes on the way that the power rose, while each step
-// gains. It only measures where it lands, so it misses any higher ground between its steps.
-fn PowerCurve.settle(self, previous: Voltage, voltage: Voltage, step: VoltageStep) -> Voltage {
-  require @limits.has(previous), @limits.has(voltage)
-  claim @limits.has(result) and @power_at(result) >= @power_at(voltage)
-  claim result == @destination(previous, voltage, step)
-  claim if @circles(voltage, previous, step) { result == voltage }
-  claim if @circles(previous, voltage, step) { result == previous }
+// The voltage that a tracker would come to circle if the light stayed as it is. It only measures
+// where it lands, so it misses any higher ground between its steps. A step that a limit cuts short
+// shifts all the later ones, so this follows the moves until they repeat, by Brent's method.
+fn PowerCurve.settle(self, start: Leg, step: VoltageStep) -> Voltage {
+  require @limits.has(start.from), @limits.has(start.to)
+  claim @limits.has(result) and @ends_up_circling(start, step, result)
+  claim if @circles(start.to, start.from, step) { result == start.to }
+  claim if @circles(start.from, start.to, step) { result == start.from }
 
-  // With no gain either way, it only goes back and forth.
-  if @power_at(previous) == @power_at(voltage) { return min(previous, voltage) }
-
-  var best = if @power_at(voltage) > @power_at(previous) { voltage } else { previous }
-  is_going_up = best == max(previous, voltage)
+  var lap_start = start, best = start.to, leg = start, moves = 0, next_restart = 1
   loop {
-    invariant @end_of_climb(best, if is_going_up { step } else { -step })
-      == @destination(previous, voltage, step)
+    leg = @next_leg(leg, step)
+    moves += 1
+    if leg == lap_start { return best }
 
-    reach = @limits.around(best, step)
-    next = if is_going_up { reach.high } else { reach.low }
-    if @power_at(next) <= @power_at(best) { return best }
-    best = next
+    if moves == next_restart {
+      lap_start = leg
+      best = leg.to
+      next_restart *= 2
+    } else if (@power_at(leg.to), best) > (@power_at(best), leg.to) {
+      best = leg.to
+    }
   }
 }
 
 // Whether a move between `center` and `side` is part of circling `center`: a step either way from
-// there loses power, or is stopped by a limit.
+// there loses power, and the next step leads back. At a limit, there's only one way.
 spec fn PowerCurve.circles(self, center: Voltage, side: Voltage, step: VoltageStep) -> Bool {
   below = max(center - step, @limits.low)
   above = min(center + step, @limits.high)
   @limits.has(center)
-    and (below == center or @power_at(below) < @power_at(center))
-    and (above == center or @power_at(above) < @power_at(center))
+    and (below == center
+      or (@power_at(below) < @power_at(center)
+        and min(below + step, @limits.high) == center
+        and (@power_at(below) > 0 or below == @limits.low)))
+    and (above == center
+      or (@power_at(above) < @power_at(center) and max(above - step, @limits.low) == center))
     and side != center
     and (side == below or side == above)
 }
@@ -179,7 +202,7 @@ pub fn PowerCurve.local_peak_at(
   step: VoltageStep,
 ) -> OperatingPoint? {
   require @limits.has(previous), @limits.has(voltage)
-  claim if result is some(peak) { @is_peak(peak) and peak.power >= @power_at(voltage) }
+  claim if result is some(peak) { @is_peak(peak) }
 
   // The tracker is never blamed unless the curve has clearly more to give somewhere else.
   claim if result is some(peak) {
@@ -198,18 +221,20 @@ pub fn PowerCurve.local_peak_at(
   }
 
   // One that's still climbing is judged by the hill where it would settle, however far away.
-  spec end = @destination(previous, voltage, step)
-  claim @limits.has(end)
-    and result
-      == if @power_at(end) > 0 and @hilltop(end).power * 100 < @global_peak().power * 99 {
-        @hilltop(end)
-      } else {
-        none
-      }
+  spec end = @settle(Leg { from: previous, to: voltage }, step)
+  claim @limits.has(end) and @ends_up_circling(Leg { from: previous, to: voltage }, step, end)
+  claim result
+    == if (@power_at(previous) > 0 or @power_at(voltage) > 0)
+        and @power_at(end) > 0
+        and @hilltop(end).power * 100 < @global_peak().power * 99 {
+          @hilltop(end)
+        } else {
+          none
+        }
 
-  settled = @settle(previous, voltage, step)
-
-  // Past open circuit the curve is flat at zero, which isn't on any hill.
+  // Past open circuit the curve is flat at zero, which isn't on any hill, and isn't a climb.
+  if @power_at(previous) == 0 and @power_at(voltage) == 0 { return none }
+  settled = @settle(Leg { from: previous, to: voltage }, step)
   if @power_at(settled) == 0 { return none }
 
   top = @hilltop(settled)

@@ -29,7 +29,7 @@ test "a tracker in a valley belongs to the hill that it came down, since it turn
 }
 
 test "a tracker that steps onto another hill and loses power still belongs to its own" {
-  curve = curve_of([9, 3, 1, 4, 5, 4, 2])
+  curve = curve_of([9, 3, 1, 4, 5, 4, 2, 1])
   expect curve.local_peak_at(10.4, 10.1, 0.3) == OperatingPoint { voltage: 10.4, power: 5 }
   expect curve.local_peak_at(10.0, 10.3, 0.3) is none
 }
@@ -54,6 +54,37 @@ test "a climbing tracker is judged by the hill where it would settle, however fa
     == OperatingPoint { voltage: 9999.6, power: 99_997 }
   expect PowerCurve(limits, rising.reversed()).local_peak_at(10_000, 9999.8, 0.2)
     == OperatingPoint { voltage: 0.4, power: 99_997 }
+}
+
+test "the whole step back from a limit may take a tracker to another hill" {
+  // From 10.4 V it's cut short at 10.5 V, and goes back to the global peak at 10.2 V.
+  rescued = curve_of([1, 2, 9, 1, 4, 5])
+  expect rescued.local_peak_at(10.4, 10.5, 0.3) is none
+  expect rescued.local_peak_at(10.1, 10.4, 0.3) is none
+  expect curve_of([5, 4, 1, 9, 2, 1]).local_peak_at(10.4, 10.1, 0.3) is none
+
+  // It turns back to 10.4 V, is cut short at 10.6 V, and then climbs all the way down to 10.0 V.
+  expect curve_of([9, 3, 1, 4, 5, 4, 2]).local_peak_at(10.4, 10.1, 0.3) is none
+  expect curve_of([9, 3, 1, 4, 5, 4, 2]).local_peak_at(10.0, 10.3, 0.3) is none
+
+  // It leaves the global peak for the limit, and never lands on it again.
+  trapped = curve_of([1, 1, 2, 1, 9, 1, 5])
+  expect trapped.local_peak_at(10.1, 10.4, 0.3) == OperatingPoint { voltage: 10.6, power: 5 }
+}
+
+test "a tracker that runs from limit to limit is judged by the best voltage that it visits" {
+  // It visits 10.0 V, 10.4 V, 10.6 V and 10.2 V in turn.
+  (from, to) = each((100, 104), (104, 106), (106, 102), (102, 100))
+  expect curve_of([2, 1, 4, 1, 5, 1, 3]).local_peak_at(Volts.units(from), Volts.units(to), 0.4)
+    is none
+  expect curve_of([2, 9, 4, 1, 5, 1, 3]).local_peak_at(Volts.units(from), Volts.units(to), 0.4)
+    == OperatingPoint { voltage: 10.4, power: 5 }
+}
+
+test "a tracker that's stranded past open circuit isn't marked until it finds power" {
+  curve = curve_of([9, 1, 5, 4, 0, 0])
+  expect curve.local_peak_at(10.5, 10.4, 0.1) is none
+  expect curve.local_peak_at(10.4, 10.3, 0.1) == OperatingPoint { voltage: 10.2, power: 5 }
 }
 
 test "level ground is only a peak if it falls away on both sides" {

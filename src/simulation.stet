@@ -30,9 +30,7 @@ pub type Sample {
   claim @harvested <= @available.power
   claim if @unlimited is some(peak) { @available.power <= peak.power }
   claim if @local_peak is some(peak) {
-    @move is :up | :down | :hold
-      and @harvested <= peak.power
-      and peak.power * 100 < @available.power * 99
+    @move is :up | :down | :hold and peak.power * 100 < @available.power * 99
   }
 
 pub fn Sample.new(

@@ -100,7 +100,7 @@ fn model_hilltop(heights: [Height], from: Size) -> Int {
   top
 }
 
-test "in steady light, a tracker is marked just if the hill that it circles on is too low" (
+test "in steady light, a tracker is marked just if the hill that it ends up on is too low" (
   heights: Heights,
   step: Tenths,
   grid_step: Tenths,
@@ -114,21 +114,19 @@ test "in steady light, a tracker is marked just if the hill that it circles on i
   })
 
   var samples = List<Sample>()
-  for tick in 0..120 {
+  for tick in 0..240 {
     samples.push(Sample(100ms * tick, 0.0, tracker, curve))
     tracker.advance(samples[tick].harvested)
   }
 
-  // It circles a voltage if it's there on every other tick. If not, its step is so long that it
-  // runs from one limit to the other, and no hill holds it.
-  settled = samples[112..]
-  best = settled.min_by(sample => (-sample.harvested.units, sample.voltage.units))
+  // By now its moves repeat. The steps may be cut short, or run from one limit to the other.
+  best = samples[200..].min_by(sample => (-sample.harvested.units, sample.voltage.units))
     else panic("there are samples")
-  if settled.count(sample => sample.voltage == best.voltage) < 4 { return }
-
   top = model_hilltop(heights, (best.voltage - curve.limits.low).units)
   expected: Power? = if heights.any(height => height > top) { Power(top) } else { none }
-  for sample in settled { expect sample.local_peak?.power == expected }
+  for sample in samples {
+    if sample.move.is_tracking { expect sample.local_peak?.power == expected }
+  }
 }
 
 // The limits and the grid are whole steps apart, so no step is cut short, and no two powers tie.
