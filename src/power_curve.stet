@@ -1,4 +1,5 @@
 // The power that a field gives at each voltage that the inverter can hold, at one moment.
+import ./ratings { Ratings }
 import ./units { Limits, Power, Voltage, VoltageStep, Volts }
 
 pub data OperatingPoint { voltage: Voltage, power: Power }
@@ -19,6 +20,21 @@ pub fn PowerCurve.power_at(self, voltage: Voltage) -> Power {
   require @limits.has(voltage)
 
   @powers[voltage.units - @limits.low.units]
+}
+
+// What an inverter with these ratings takes at each voltage.
+pub fn PowerCurve.taken_by(self, ratings: Ratings) -> PowerCurve {
+  claim result.limits == @limits
+  claim every voltage: Voltage {
+    if @limits.has(voltage) {
+      result.power_at(voltage) == ratings.intake(voltage, @power_at(voltage))
+    }
+  }
+
+  PowerCurve(
+    @limits,
+    List.filled_by(@powers.size, at => ratings.intake(@limits.low + Volts.units(at), @powers[at])),
+  )
 }
 
 // Whether the point is on the curve and in the range, and nothing in the range is higher.

@@ -98,3 +98,15 @@ test "a peak within 1% of the global one isn't held against the tracker" {
 }
 
 test "there's no peak past open circuit" { expect local_peaks([5, 9, 0, 0, 0], 0.1) == "- - - - -" }
+
+test "a hill that reaches the power rating is never a local peak" {
+  curve = curve_of([1, 5, 1, 9, 8])
+  expect curve.taken_by(Ratings { max_power: 5 }).local_peak_at(10.0, 10.1, 0.1) is none
+  expect curve.taken_by(Ratings { max_power: 6 }).local_peak_at(10.0, 10.1, 0.1)
+    == OperatingPoint { voltage: 10.1, power: 5 }
+}
+
+test "a current rating moves the global peak to a higher voltage" {
+  expect curve_of([1, 9, 1, 6, 5]).taken_by(Ratings { max_current: 0.5 }).global_peak()
+    == OperatingPoint { voltage: 10.3, power: 5.15 }
+}
