@@ -9,8 +9,11 @@ pub type Meter {
   pub readonly ticks: Int = 0,
   pub readonly available: Energy = 0,
   pub readonly harvested: Energy = 0,
+  pub readonly clipped_by_power: Energy = 0,
+  pub readonly clipped_by_current: Energy = 0,
 }
-  claim 0 <= @harvested <= @available
+  claim @harvested >= 0 and @clipped_by_power >= 0 and @clipped_by_current >= 0
+  claim @harvested + @clipped_by_power + @clipped_by_current <= @available
 
 pub fn Meter.new() -> Meter { Meter {} }
 
@@ -18,13 +21,20 @@ pub fn Meter.add(edit self, sample: Sample) {
   claim @ticks == old @ticks + 1
   claim @available == old @available + sample.available.power.units
   claim @harvested == old @harvested + sample.harvested.units
+  claim @clipped_by_power == old @clipped_by_power + sample.clipped.by_power.units
+  claim @clipped_by_current == old @clipped_by_current + sample.clipped.by_current.units
 
   @ticks += 1
   @available += sample.available.power.units
   @harvested += sample.harvested.units
+  @clipped_by_power += sample.clipped.by_power.units
+  @clipped_by_current += sample.clipped.by_current.units
 }
 
-pub fn Meter.lost(self) -> Energy { @available - @harvested }
+pub fn Meter.clipped(self) -> Energy { @clipped_by_power + @clipped_by_current }
+
+// The usable energy that the tracker missed.
+pub fn Meter.lost(self) -> Energy { @available - @clipped() - @harvested }
 
 pub fn watt_hours(energy: Energy, tick_length: Duration) -> F64 {
   F64(energy) / 1000.0 * tick_length.float_seconds() / 3600.0

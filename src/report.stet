@@ -112,14 +112,13 @@ fn Report.stretches(self, min_stretch: Duration) -> Text {
 
 fn Report.totals(self) -> Text {
   total = @summary.total
-  in_sweeps = @summary.sweeps.sum(sweep => sweep.meter.lost())
-  on_local_peaks = @summary.stretches.sum(stretch => stretch.meter.lost())
+  losses = @summary.losses()
   "Energy over {@time_text(@length(total))} s\n" + @energy_table([
     ("Available", total.available),
     ("Harvested", total.harvested),
-    ("Lost in sweeps", in_sweeps),
-    ("Lost on local peaks", on_local_peaks),
-    ("Lost in other tracking", total.lost() - in_sweeps - on_local_peaks),
+    ("Lost in sweeps", losses.in_sweeps),
+    ("Lost on local peaks", losses.on_local_peaks),
+    ("Lost in other tracking", losses.other),
   ])
 }
 

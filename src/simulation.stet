@@ -3,6 +3,7 @@ import parallel
 import ./cell { Irradiance }
 import ./field { Field, combine, is_peak_at_any_voltage, peak_at_any_voltage }
 import ./power_curve { OperatingPoint, PowerCurve }
+import ./ratings { Clipped, Ratings }
 import ./sky { Elapsed, Sky, Weather }
 import ./tracker { Move, Settings, Tracker }
 import ./units { Power, Voltage }
@@ -13,6 +14,7 @@ pub data Scenario {
   tracker: Settings,
   tick_length: Duration,
   ticks: Size,
+  ratings: Ratings = Ratings {},
 } where tick_length > 0s, ticks > 0
 
 // What happened during one tick. The light and the voltage are steady for the whole of it.
@@ -23,14 +25,17 @@ pub type Sample {
   pub readonly voltage: Voltage,
   pub readonly harvested: Power,
   pub readonly available: OperatingPoint,
+  pub readonly usable: OperatingPoint,  // the most that the inverter would take
+  pub readonly clipped: Clipped,
   pub readonly local_peak: OperatingPoint?,  // the one that the tracker is sitting on
   pub readonly sweep_best: OperatingPoint,   // the best that the latest sweep has measured so far
   pub readonly unlimited: OperatingPoint?,   // the peak at any voltage, if the run looked for it
 }
-  claim @harvested <= @available.power
+  claim @harvested <= @usable.power
+  claim @usable.power + @clipped.by_power + @clipped.by_current == @available.power
   claim if @unlimited is some(peak) { @available.power <= peak.power }
   claim if @local_peak is some(peak) {
-    @move is :up | :down | :hold and peak.power * 100 < @available.power * 99
+    @move is :up | :down | :hold and peak.power * 100 < @usable.power * 99
   }
 
 pub fn Sample.new(
@@ -39,30 +44,42 @@ pub fn Sample.new(
   tracker: Tracker,
   curve: PowerCurve,
   unlimited: OperatingPoint? = none,
+  ratings: Ratings = Ratings {},
 ) -> Sample {
   require curve.limits == tracker.settings.limits
   proved require if unlimited is some(peak) { curve.global_peak().power <= peak.power }
   claim result.time == time and result.unlimited == unlimited
   claim result.move == tracker.move and result.voltage == tracker.voltage
-  claim result.harvested == curve.power_at(tracker.voltage)
+  claim result.harvested == ratings.intake(tracker.voltage, curve.power_at(tracker.voltage))
   claim curve.is_highest(result.available, curve.limits)
   claim result.sweep_best == tracker.sweep_best(result.harvested)
-  claim if result.local_peak is some(peak) { curve.is_peak(peak) }
+  claim result.clipped == ratings.clipped(result.available.power, result.usable.power)
+
+  // The tracker is judged on what the inverter takes.
+  claim result.usable == curve.taken_by(ratings).global_peak()
+  claim if result.local_peak is some(peak) { curve.taken_by(ratings).is_peak(peak) }
   claim if tracker.move is :up | :down | :hold {
-    result.local_peak
-      == curve.local_peak_at(tracker.previous_voltage, tracker.voltage, tracker.settings.step)
+    result.local_peak == curve.taken_by(ratings)
+      .local_peak_at(tracker.previous_voltage, tracker.voltage, tracker.settings.step)
   }
 
-  harvested = curve.power_at(tracker.voltage)
+  // Without ratings, it's the field's own curve, and needs no copy and no second search.
+  rated: PowerCurve? = if ratings.has_any() { curve.taken_by(ratings) } else { none }
+  taken = rated else curve
+  available = curve.global_peak()
+  usable = if ratings.has_any() { taken.global_peak() } else { available }
+  harvested = taken.power_at(tracker.voltage)
   Sample {
     time,
     mean_light,
     move: tracker.move,
     voltage: tracker.voltage,
     harvested,
-    available: curve.global_peak(),
+    available,
+    usable,
+    clipped: ratings.clipped(available.power, usable.power),
     local_peak: if tracker.move.is_tracking {
-      curve.local_peak_at(tracker.previous_voltage, tracker.voltage, tracker.settings.step)
+      taken.local_peak_at(tracker.previous_voltage, tracker.voltage, tracker.settings.step)
     } else {
       none
     },
@@ -122,12 +139,18 @@ pub fn run<E>(scenario: Scenario, looks_past_limits: Bool, record: fn(Sample) fa
         and -settings.step <= sample.voltage - previous.voltage <= settings.step)
   }
 
-  // Its powers and its peaks are on that tick's curve.
+  // No tick harvests more than the ratings allow.
+  claim before deliver(sample, _) { scenario.ratings.allows(sample.voltage, sample.harvested) }
+
+  // Its powers and its peaks are on that tick's curve, or on what the inverter takes from it.
   claim before deliver(sample, _) {
     curve = scenario.conditions(Sky(scenario.weather), deliver.calls.size, looks_past_limits).curve
+    taken = curve.taken_by(scenario.ratings)
     curve.is_highest(sample.available, settings.limits)
-      and sample.harvested == curve.power_at(sample.voltage)
-      and if sample.local_peak is some(peak) { curve.is_peak(peak) }
+      and taken.is_highest(sample.usable, settings.limits)
+      and sample.clipped == scenario.ratings.clipped(sample.available.power, sample.usable.power)
+      and sample.harvested == taken.power_at(sample.voltage)
+      and if sample.local_peak is some(peak) { taken.is_peak(peak) }
   }
 
   // Its peak at any voltage only depends on the field, the weather and the time.
@@ -139,7 +162,7 @@ pub fn run<E>(scenario: Scenario, looks_past_limits: Bool, record: fn(Sample) fa
     }
   }
 
-  // The tracker measures what the field gave it.
+  // The tracker measures what the inverter took.
   claim before Tracker.advance(_, power) {
     last Sample.new returned sample and power == sample.harvested
   }
@@ -164,6 +187,7 @@ pub fn run<E>(scenario: Scenario, looks_past_limits: Bool, record: fn(Sample) fa
 
       sample = Sample(
         conditions.time, conditions.mean_light, tracker, conditions.curve, conditions.unlimited,
+        scenario.ratings,
       )
       tracker.advance(sample.harvested)
       deliver(sample, record)

@@ -1,4 +1,5 @@
 import ./model
+import ./ratings { CurrentRating, PowerRating }
 import ./samples { curve_of, samples_of, short_run }
 import ./strings { Module }
 import ./units { Limits, Volts, Watts }
@@ -181,5 +182,40 @@ test "a long run is one tracker's, which keeps its schedule and its step to the 
       expect cycle[at].move is not :sweep
       expect -0.1 <= cycle[at].voltage - cycle[at - 1].voltage <= 0.1
     }
+  }
+}
+
+test "with ratings, each tick's powers are what a look at every voltage gives" {
+  (max_power, max_current): (PowerRating?, CurrentRating?) =
+    each((1200, none), (none, 9.5), (1200, 11.5))
+  scenario = Scenario { ..short_run, ratings: Ratings { max_power, max_current } }
+  sky = Sky(scenario.weather)
+  limits = scenario.tracker.limits
+  samples = samples_of(scenario)
+  expect samples.any(sample => sample.usable.power < sample.available.power)
+  expect samples.map(sample => sample.available)
+    == samples_of(short_run).map(sample => sample.available)
+
+  var tracker = Tracker(scenario.tracker)
+  for sample in samples {
+    curve = combine(scenario.field.solve_strings(scenario.field.lights(sky, sample.time)), limits)
+    taken = limits.voltages().map(voltage => {
+      var bounds: List<Watts> = [curve.power_at(voltage)]
+      if max_power is some(watts) { bounds.push(Watts(watts)) }
+      if max_current is some(amps) {
+        bounds.push(
+          Watts.units(
+            (F64(voltage) * F64(amps) * 1000.0).round().to_int() else panic("it's finite")
+          )
+        )
+      }
+
+      bounds.min() else panic("there's a bound")
+    })
+
+    expect sample.voltage == tracker.voltage
+    expect sample.harvested == taken[(sample.voltage - limits.low).units]
+    expect sample.usable.power == taken.max()
+    tracker.advance(sample.harvested)
   }
 }

@@ -1,6 +1,6 @@
 // What a run comes to: its energy, its sweeps, its stretches on a local peak, and what the
 // inverter's limits cost.
-import ./meter { LimitCost, Meter }
+import ./meter { Energy, LimitCost, Meter }
 import ./power_curve { OperatingPoint }
 import ./simulation { Sample, Scenario }
 import ./units { Watts }
@@ -30,12 +30,33 @@ pub type Summary {
   was_on_local_peak: Bool = false,
 }
 
+spec fn loss(meter: Meter) -> Int {
+  meter.available - meter.clipped_by_power - meter.clipped_by_current - meter.harvested
+}
+
 // The energy that was lost outside every sweep and every stretch.
 spec fn Summary.other_loss(self) -> Int {
-  @total.available
-    - @total.harvested
-    - @sweeps.sum(sweep => sweep.meter.available - sweep.meter.harvested)
-    - @stretches.sum(stretch => stretch.meter.available - stretch.meter.harvested)
+  loss(@total)
+    - @sweeps.sum(sweep => loss(sweep.meter))
+    - @stretches.sum(stretch => loss(stretch.meter))
+}
+
+// The usable energy that the tracker missed, by where it was.
+pub data Losses { in_sweeps: Energy, on_local_peaks: Energy, other: Energy }
+
+pub fn Summary.losses(self) -> Losses {
+  claim result.in_sweeps >= 0 and result.on_local_peaks >= 0 and result.other == @other_loss()
+  claim @total.available
+    == @total.harvested
+      + @total.clipped_by_power
+      + @total.clipped_by_current
+      + result.in_sweeps
+      + result.on_local_peaks
+      + result.other
+
+  in_sweeps = @sweeps.sum(sweep => sweep.meter.lost())
+  on_local_peaks = @stretches.sum(stretch => stretch.meter.lost())
+  Losses { in_sweeps, on_local_peaks, other: @total.lost() - in_sweeps - on_local_peaks }
 }
 
 // Runs the scenario, and divides it into at most `max_periods` periods.
@@ -71,7 +92,7 @@ fn Summary.add(edit self, sample: Sample) {
   // A tick's loss is counted once: in a sweep, in a stretch, or else as other loss.
   claim @other_loss() - (old self).other_loss()
     == if sample.move.is_tracking and sample.local_peak is none {
-      sample.available.power.units - sample.harvested.units
+      sample.usable.power.units - sample.harvested.units
     } else {
       0
     }
@@ -114,7 +135,7 @@ fn Summary.add_to_sweep(edit self, sample: Sample) {
 }
 
 fn Summary.add_to_stretch(edit self, sample: Sample, peak: OperatingPoint) {
-  gap = Gap { local: peak, global: sample.available }
+  gap = Gap { local: peak, global: sample.usable }
   if not @was_on_local_peak {
     @stretches.push(Stretch { start: sample.time, widest_gap: gap, meter: Meter() })
   }

@@ -1,4 +1,5 @@
 import ./field { combine }
+import ./ratings { Ratings }
 import ./samples { samples_of, short_run }
 import ./sky { Sky, Weather }
 import ./tracker { Settings }
@@ -99,4 +100,29 @@ test "the energy at any voltage doesn't depend on the limits or the tracker" (
   other = Scenario { ..coarse_run, tracker: Settings { limits, step, grid_step, sweep_interval } }
   expect summarize(other, 1).limit_cost.at_any_voltage
     == summarize(coarse_run, 1).limit_cost.at_any_voltage
+}
+
+test "with ratings, the energy is divided up from each tick's usable power" {
+  scenario = Scenario { ..short_run, ratings: Ratings { max_power: 1200, max_current: 11.5 } }
+  var by_power = 0, by_current = 0, in_sweeps = 0, on_local_peaks = 0, other = 0
+  for sample in samples_of(scenario) {
+    clipped = (sample.available.power - sample.usable.power).units
+    if sample.usable.power == 1200 { by_power += clipped } else { by_current += clipped }
+
+    lost = (sample.usable.power - sample.harvested).units
+    if sample.move is :sweep | :returning {
+      in_sweeps += lost
+    } else if sample.local_peak is not none {
+      on_local_peaks += lost
+    } else {
+      other += lost
+    }
+  }
+
+  summary = summarize(scenario, 1)
+  total = summary.total
+  parts = [by_power, by_current, in_sweeps, on_local_peaks, other]
+  expect parts.all(part => part > 0) and total.harvested + parts.sum() == total.available
+  expect (total.clipped_by_power, total.clipped_by_current) == (by_power, by_current)
+  expect summary.losses() == Losses { in_sweeps, on_local_peaks, other }
 }
