@@ -370,6 +370,72 @@ test "report's timeline has the series' mean powers and events" with scenarios {
   })
 }
 
+// Two minutes in which both ratings clip, and the tracker sits on a local peak.
+const rated_run = "--max-current 30.4 --sunlight 1100 --min-voltage 400 --max-voltage 700 "
+  + "--grid-step 100 --step 20 --tick 5s --sweep-interval 120s --duration 120s"
+
+// A shadow stands still, and the tracker settles on a hill of 1285 W beside one of 1464 W.
+const two_hills = "--rows 1 --modules 8 --wind-speed 0 --cloud-size 30 --cloud-edge 5 --seed 5 "
+  + "--min-voltage 100 --max-voltage 300 --grid-step 160 --step 10"
+
+test "report and series show what the ratings clip" with scenarios {
+  with_tool(() => {
+    (name, command) = each(
+      ("both_ratings.txt", "report --max-power 19000 {rated_run}"),
+      ("under_the_rating.txt", "report --max-power 1300 {two_hills} --tick 1s --duration 6s"),
+      ("clipped_hill.csv", "series --max-power 1150 {two_hills} --duration 800ms"),
+      (
+        "current_rating.csv",
+        "series --max-current 20 --cloud-cover 0 --min-voltage 600 --grid-step 90 --step 10 "
+          + "--duration 700ms",
+      ),
+    )
+    expect run_command(command) == CommandResult { stdout: golden_text(name) }
+  })
+}
+
+test "a rating that's never reached only adds two lines of zeros to a report" with scenarios {
+  with_tool(() => {
+    rating = each("--max-power 1000000000", "--max-current 1000000")
+    lines = run_command("report {stuck_run} {rating}").stdout.lines().map(line => "{line}")
+    expect lines.filter(line => not line.starts_with("Clipped"))
+      == golden_text("stuck.txt").lines().map(line => "{line}")
+    expect report_part(lines.join("\n"), 3)[2..4].map(words => words.join(" "))
+      == ["Clipped by power 0.000 Wh 0.00%", "Clipped by current 0.000 Wh 0.00%"]
+  })
+}
+
+test "a timeline line is clipped just if one of its ticks is" with scenarios {
+  with_tool(() => {
+    options = "{unusual_run} --max-power 600"
+    periods = csv_rows(run_command("series {options}").stdout).chunks(3).list()
+    counts = periods.map(rows => rows.count(row => row[8] != row[5]))
+    expect counts.has(0) and counts.any(count => 0 < count < 3)
+    expect report_part(run_command("report {options}").stdout, 0)[1..]
+        .map(words => words[words.size - 1] == "clipped")
+      == counts.map(count => count > 0)
+  })
+}
+
+test "ratings that are out of range or too fine are refused" with scenarios {
+  with_tool(() => {
+    expect run_command("series --max-power {each("0", "1000000001")}")
+      == refusal("--max-power must be 1 to 1000000000")
+    expect run_command("series --max-power 1.5") == refusal("--max-power has to be an integer")
+    expect run_command("series --max-current {each("0", "1000000.1")}")
+      == refusal("--max-current must be 0.1 to 1000000")
+    expect run_command("series --max-current 0.15")
+      == refusal("--max-current has to be a number with at most 1 decimal places")
+  })
+}
+
+test "curve ignores the ratings" with scenarios {
+  with_tool(() => {
+    expect run_command("curve {unusual_run} --max-power 1 --max-current 0.1")
+      == run_command("curve {unusual_run}")
+  })
+}
+
 test "times that don't fit together are refused" with scenarios {
   with_tool(() => {
     expect run_command("series --tick 0s")

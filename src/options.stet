@@ -2,6 +2,7 @@
 import cli
 import ./cell { Cell, Ideality, Photocurrent, SaturationCurrent, SeriesResistance, ShuntResistance }
 import ./field { Count, Field }
+import ./ratings { CurrentRating, PowerRating, Ratings }
 import ./simulation { Scenario }
 import ./sky { Bearing, Elapsed, Fraction, Length, Sunlight, Weather, WindSpeed }
 import ./strings { CellCount, DiodeCount, DiodeDrop, Module }
@@ -52,6 +53,8 @@ pub data Options {
 
   min_voltage: Voltage = 250,    // the inverter's lower limit
   max_voltage: Voltage = 750,    // the inverter's upper limit
+  max_power: PowerRating?,       // the most power that the inverter takes
+  max_current: CurrentRating?,   // the most current that the inverter takes
   step: VoltageStep = 4,         // the tracker's largest move between sweeps
   grid_step: VoltageStep = 20,   // spacing of the voltages that a sweep visits
   sweep_interval: Period = 60s,  // time from the start of one sweep to the next
@@ -78,6 +81,8 @@ pub Options is cli.Cli {
   wind_from as "--wind-from DEGREES"
   min_voltage as "--min-voltage VOLTS"
   max_voltage as "--max-voltage VOLTS"
+  max_power as "--max-power WATTS"
+  max_current as "--max-current AMPS"
   step as "--step VOLTS"
   grid_step as "--grid-step VOLTS"
   command as "COMMAND"
@@ -118,6 +123,8 @@ pub spec fn Options.describes(self, scenario: Scenario) -> Bool {
     and @describes_weather(scenario.weather)
     and settings.limits.low == @min_voltage
     and settings.limits.high == @max_voltage
+    and scenario.ratings.max_power == @max_power
+    and scenario.ratings.max_current == @max_current
     and settings.step == @step
     and settings.grid_step == @grid_step
     and scenario.tick_length == @tick
@@ -193,6 +200,7 @@ pub fn Options.scenario(self) -> Scenario {
     },
     tick_length: @tick,
     ticks,
+    ratings: Ratings { max_power: @max_power, max_current: @max_current },
   }
 }
 

@@ -58,6 +58,7 @@ fn events(period: Period) -> Text {
   var names = List<Text>()
   if period.has_sweep { names.push("sweep") }
   if period.has_local_peak { names.push("local peak") }
+  if period.meter.clipped() > 0 { names.push("clipped") }
   names.join(", ")
 }
 
@@ -113,13 +114,19 @@ fn Report.stretches(self, min_stretch: Duration) -> Text {
 fn Report.totals(self) -> Text {
   total = @summary.total
   losses = @summary.losses()
-  "Energy over {@time_text(@length(total))} s\n" + @energy_table([
-    ("Available", total.available),
-    ("Harvested", total.harvested),
+  var lines: List<(Str, Energy)> = [("Available", total.available), ("Harvested", total.harvested)]
+  if @scenario.ratings.has_any() {
+    lines.push(("Clipped by power", total.clipped_by_power))
+    lines.push(("Clipped by current", total.clipped_by_current))
+  }
+
+  lines.append([
     ("Lost in sweeps", losses.in_sweeps),
     ("Lost on local peaks", losses.on_local_peaks),
     ("Lost in other tracking", losses.other),
   ])
+
+  "Energy over {@time_text(@length(total))} s\n" + @energy_table(lines)
 }
 
 fn Report.limit_cost(self) -> Text {

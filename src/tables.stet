@@ -6,14 +6,21 @@ import ./units { Limits, seconds }
 
 // Writes a row for each tick, as the run goes.
 pub fn write_series<E>(scenario: Scenario, write: fn([u8]) fails E) {
-  write("time_s,light_w_m2,move,voltage_v,harvested_w,available_w,best_voltage_v,local_peak_v\n")
-  simulation.run(scenario, looks_past_limits: false, sample => write(series_row(sample)))
+  has_usable = scenario.ratings.has_any()
+  write("time_s,light_w_m2,move,voltage_v,harvested_w,available_w,best_voltage_v,local_peak_v")
+  write(if has_usable { ",usable_w\n" } else { "\n" })
+  simulation.run(
+    scenario,
+    looks_past_limits: false,
+    sample => write(series_row(sample, has_usable)),
+  )
 }
 
-fn series_row(sample: Sample) -> Text {
+fn series_row(sample: Sample, has_usable: Bool) -> Text {
   local_peak = if sample.local_peak is some(peak) { "{peak.voltage}" } else { "" }
+  usable = if has_usable { ",{sample.usable.power}" } else { "" }
   "{seconds(sample.time)},{sample.mean_light.to_fixed(1)},{sample.move.label},{sample.voltage},"
-    + "{sample.harvested},{sample.available.power},{sample.available.voltage},{local_peak}\n"
+    + "{sample.harvested},{sample.available.power},{sample.available.voltage},{local_peak}{usable}\n"
 }
 
 // Writes a row for each voltage within the limits.
