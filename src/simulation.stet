@@ -89,14 +89,14 @@ pub fn Sample.new(
 }
 
 // What the field offers during one tick, which doesn't depend on the tracker.
-data Conditions {
+pub data Conditions {
   time: Elapsed,
   mean_light: Irradiance,
   curve: PowerCurve,
   unlimited: OperatingPoint?,
 }
 
-fn Scenario.conditions(self, sky: Sky, tick: Int, looks_past_limits: Bool) -> Conditions {
+pub fn Scenario.conditions(self, sky: Sky, tick: Int, looks_past_limits: Bool) -> Conditions {
   claim result.time == @tick_length * tick
   claim before Field.lights(_, _, time) { time == @tick_length * tick }
 
@@ -113,7 +113,7 @@ fn Scenario.conditions(self, sky: Sky, tick: Int, looks_past_limits: Bool) -> Co
 }
 
 // Solving the strings takes nearly all the time, so the cores share this many ticks at once.
-const batch_size = 64
+pub const batch_size = 64
 
 // Passes each tick's sample to `record`, in order. Finding the peak at any voltage takes time, so
 // the samples only have it with `looks_past_limits`.

@@ -1,0 +1,58 @@
+import ./ratings { CurrentRating }
+import ./samples { samples_of, short_run }
+import ./summary { summarize }
+import ./tracker { Settings }
+
+// Compares each trial with a whole run that has only its rating.
+fn expect_agreement(scenario: Scenario, max_powers: [PowerRating]) {
+  trials = compare(scenario, max_powers)
+  expect trials.map(trial => trial.max_power) == max_powers
+  for trial in trials {
+    alone = Scenario {
+      ..scenario,
+      ratings: Ratings { ..scenario.ratings, max_power: trial.max_power },
+    }
+
+    total = summarize(alone, 1).total
+    expect (trial.available, trial.harvested, trial.clipped)
+      == (total.available, total.harvested, total.clipped())
+    expect trial.clipped_ticks
+      == samples_of(alone).count(sample => sample.usable.power < sample.available.power)
+  }
+}
+
+test "each size has its own tracker, from the first tick to the last" {
+  max_current: CurrentRating? = each(none, 11.5)
+  scenario = Scenario { ..short_run, ratings: Ratings { max_current } }
+  expect_agreement(scenario, [1200, 1, 1_000_000_000, 700, 1200])
+}
+
+// The field gives up to 2100 W and 18 A.
+type Watt = Int where 1 <= it <= 2500
+type Sizes = List<Watt> where 1 <= it.size <= 3
+type Tenths = Int where 1 <= it <= 200
+
+test "each size agrees with a run of its own, whatever other sizes are listed" (
+  sizes: Sizes,
+  tenths_of_amps: Tenths?,
+  step: Tenths,
+  seed: u64,
+) {
+  scenario = Scenario {
+    ..short_run,
+    weather: sky.Weather { ..short_run.weather, seed },
+    tracker: Settings {
+      ..short_run.tracker,
+      step: units.Volts.units(step),
+      grid_step: 50,
+      sweep_interval: 9,
+    },
+    tick_length: 2s,
+    ticks: 14,
+    ratings: Ratings {
+      max_current: tenths_of_amps.map(tenths => CurrentRating(ratings.Amps.units(tenths))),
+    },
+  }
+
+  expect_agreement(scenario, sizes.map(size => PowerRating(size)))
+}
