@@ -24,7 +24,7 @@ pub data Cell {
   shunt_resistance: ShuntResistance,
 }
 
-const standard_irradiance = 1000.0
+pub const standard_irradiance = 1000.0
 const thermal_voltage = 1.380649e-23 * 298.15 / 1.602176634e-19  // kT/q at 25 °C
 
 // The voltage at which the cell carries `current`. It's negative if the light can't supply that.

@@ -1,6 +1,6 @@
 // A field of modules. Each row runs from west to east and is wired as one string, and the strings
 // are in parallel.
-import ./cell { Irradiance }
+import ./cell { Irradiance, standard_irradiance }
 import ./power_curve { OperatingPoint, PowerCurve }
 import ./sky { Elapsed, Length, Sky }
 import ./strings { Module, StringCurve }
@@ -90,6 +90,12 @@ pub fn peak_at_any_voltage(strings: [StringCurve], curve: PowerCurve) -> Operati
 
   best = if within.power > below.power { within } else { below }
   if above.power > best.power { above } else { best }
+}
+
+// The field's power at any voltage with 1000 W/m² on every module.
+pub fn Field.rated_power(self) -> Power {
+  string = StringCurve(@module, List.filled(@modules_per_string, standard_irradiance))
+  combine(List.filled(@rows, string), widest_limits).global_peak().power
 }
 
 // The highest voltage that's worth trying, since no string gives any current past open circuit.

@@ -101,3 +101,9 @@ test "the peak at any voltage is the highest of all, for any strings and limits"
 ) {
   _ = expect_peak_of_all(rows.map(row => StringCurve(module, row)), inverter)
 }
+
+test "the rated power is the peak at any voltage in standard light" {
+  field = Field { ..small_field, rows: 3, modules_per_string: each(1, 20, 400) }
+  lights = field.lights(Sky(Weather { ..cumulus, cloud_cover: 0.0 }), 0s)
+  expect field.rated_power() == expect_peak_of_all(field.solve_strings(lights), limits).power
+}

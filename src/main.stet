@@ -4,6 +4,7 @@ import io
 import ./options { Options }
 import ./report
 import ./simulation
+import ./sizing
 import ./sky { Sky }
 import ./tables
 
@@ -11,11 +12,13 @@ import ./tables
 fn run(options: Options, write: fn([u8]) fails io.Error) uses nothing {
   // Whatever is simulated is what the options describe.
   claim before simulation.run(scenario, _, _) { options.describes(scenario) }
+  claim before sizing.compare(scenario, _) { options.describes(scenario) }
   claim before Sky.new(weather) { options.describes_weather(weather) }
 
   match options.command {
     :report(chosen) => write(report.text(options.scenario(), chosen.min_stretch))
     :series => tables.write_series(options.scenario(), write)
+    :size(max_powers) => tables.write_sizes(options.scenario(), max_powers, write)
     :curve(curve) => {
       field = options.field()
       lights = field.lights(Sky(options.weather()), curve.at)

@@ -436,6 +436,56 @@ test "curve ignores the ratings" with scenarios {
   })
 }
 
+const size_header = "max_power_w,dc_ac_ratio,harvested_wh,clipped_wh,clipped_percent,clipped_s\n"
+
+test "size prints a row for each rating, in the order given" with scenarios {
+  with_tool(() => {
+    rows: List<Text> = [
+      "19000,1.09,431.473,47.136,9.14,55.000\n",
+      "25000,0.83,435.593,30.345,5.88,55.000\n",
+      "12000,1.73,322.225,183.256,35.54,80.000\n",
+    ]
+
+    expect run_command("size 19000 25000 12000 {rated_run}")
+      == CommandResult { stdout: size_header + rows.join("") }
+    expect run_command("size 12000 19000 12000 {rated_run}")
+      == CommandResult { stdout: size_header + rows[2] + rows[0] + rows[2] }
+  })
+}
+
+test "size gives no percentage of nothing, and its ratio ignores the weather and the limits"
+    with scenarios {
+  with_tool(() => {
+    expect run_command("size 5000 --sunlight 0 --duration 1s {each("", "--max-voltage 300")}")
+      == CommandResult { stdout: size_header + "5000,4.15,0.000,0.000,,0.000\n" }
+  })
+}
+
+test "each row of size has the figures of its report and its series" with scenarios {
+  with_tool(() => {
+    for row in csv_rows(run_command("size 600 250 {unusual_run}").stdout) {
+      options = "{unusual_run} --max-power {row[0]}"
+      energy = report_part(run_command("report {options}").stdout, 3)
+      expect (row[2], row[3], "{row[4]}%") == (energy[1][1], energy[2][3], energy[2][5])
+      ticks = csv_rows(run_command("series {options}").stdout)
+      expect number(row[5]) == 0.25 * F64(ticks.count(tick => tick[8] != tick[5]))
+    }
+  })
+}
+
+test "size refuses no rating, a bad one or --max-power, and prints no CSV" with scenarios {
+  with_tool(() => {
+    expect run_command("size") == refusal("too few arguments for WATTS...: expected at least 1")
+    expect run_command("size 5000 {each("0", "-4", "1000000001")}")
+      == refusal("WATTS must be 1 to 1000000000")
+    expect run_command("size 5000 1.5") == refusal("WATTS has to be an integer")
+    expect run_command(each("size 15000 --max-power 18000", "--max-power 18000 size 15000"))
+      == refusal("size takes its ratings as WATTS, and not as --max-power")
+    expect run_command("size 5000 --duration 250ms")
+      == refusal("--duration isn't a multiple of --tick")
+  })
+}
+
 test "times that don't fit together are refused" with scenarios {
   with_tool(() => {
     expect run_command("series --tick 0s")

@@ -40,6 +40,12 @@ pub fn watt_hours(energy: Energy, tick_length: Duration) -> F64 {
   F64(energy) / 1000.0 * tick_length.float_seconds() / 3600.0
 }
 
+pub fn percent(part: Energy, whole: Energy) -> F64 {
+  require whole > 0
+
+  100.0 * F64(part) / F64(whole)
+}
+
 // The mean power, in watts, that gives this energy over the meter's ticks.
 pub fn Meter.mean_watts(self, energy: Energy) -> F64 {
   require @ticks > 0

@@ -13,10 +13,13 @@ pub type Period = Duration
   where 1ms <= it <= 8760h and it.micros() % 1000 == 0,
     "must be a whole number of milliseconds, from 1ms to 8760h"
 
+pub type PowerRatings = List<PowerRating> where it.size > 0
+
 pub type Command =
   | report(ReportOptions)  // print a timeline, the sweeps, the local peaks and the energy
-  | series                 // print the power and the tracker's move at every tick, as CSV
-  | curve(CurveOptions)    // print each string's current and the field's power by voltage, as CSV
+  | series  // print the power and the tracker's move at every tick, as CSV
+  | curve(CurveOptions)  // print each string's current and the field's power by voltage, as CSV
+  | size(watts: PowerRatings)  // print the harvest and the clipping at each power rating, as CSV
 
 pub data ReportOptions {
   min_stretch: Period = 1s,  // the shortest stretch on a local peak to list
@@ -64,7 +67,9 @@ pub data Options {
   command: Command,
 }
   where min_voltage <= max_voltage, "--min-voltage is above --max-voltage",
-    bypass_diodes == 0 or cells % bypass_diodes == 0, "--cells isn't a multiple of --bypass-diodes"
+    bypass_diodes == 0 or cells % bypass_diodes == 0, "--cells isn't a multiple of --bypass-diodes",
+    max_power is none or command is not :size(_),
+    "size takes its ratings as WATTS, and not as --max-power"
 
 pub Options is cli.Cli {
   row_pitch as "--row-pitch METERS"

@@ -1,6 +1,6 @@
 // A run's summary, as text for a person to read.
 import unicode
-import ./meter { Energy, Meter, watt_hours }
+import ./meter { Energy, Meter, percent, watt_hours }
 import ./simulation { Scenario }
 import ./summary { Period, Summary, summarize }
 import ./units { seconds }
@@ -144,9 +144,7 @@ fn Report.energy_table(self, lines: [(Str, Energy)]) -> Text {
   (_, whole) = lines[0]
   rows = lines.map(((name, energy)) => {
     var row: List<Text> = [name, "{@energy_text(energy)} Wh"]
-    if whole > 0 {
-      row.push("{(100.0 * F64(energy) / F64(whole)).to_fixed(2)}%")
-    }
+    if whole > 0 { row.push("{percent(energy, whole).to_fixed(2)}%") }
 
     row
   })

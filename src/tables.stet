@@ -1,6 +1,9 @@
 // The CSV that the commands print. No cell ever needs quotes.
 import ./field
+import ./meter { percent, watt_hours }
+import ./ratings { PowerRating }
 import ./simulation { Sample, Scenario }
+import ./sizing
 import ./strings { StringCurve }
 import ./units { Limits, seconds }
 
@@ -32,5 +35,24 @@ pub fn write_curve<E>(strings: [StringCurve], limits: Limits, write: fn([u8]) fa
   for voltage in limits.voltages() {
     currents = strings.map(string => string.current_at(F64(voltage)).to_fixed(4))
     write("{voltage},{curve.power_at(voltage)},{currents.join(",")}\n")
+  }
+}
+
+// Writes a row for each power rating.
+pub fn write_sizes<E>(scenario: Scenario, max_powers: [PowerRating], write: fn([u8]) fails E) {
+  write("max_power_w,dc_ac_ratio,harvested_wh,clipped_wh,clipped_percent,clipped_s\n")
+
+  rated_power = scenario.field.rated_power()
+  for trial in sizing.compare(scenario, max_powers) {
+    cells: List<Text> = [
+      "{trial.max_power}",
+      (F64(rated_power) / F64(trial.max_power)).to_fixed(2),
+      watt_hours(trial.harvested, scenario.tick_length).to_fixed(3),
+      watt_hours(trial.clipped, scenario.tick_length).to_fixed(3),
+      if trial.available > 0 { percent(trial.clipped, trial.available).to_fixed(2) } else { "" },
+      "{seconds(scenario.tick_length * trial.clipped_ticks)}",
+    ]
+
+    write("{cells.join(",")}\n")
   }
 }
