@@ -154,6 +154,19 @@ spec fn PowerCurve.is_as_good(self, voltage: Voltage, other: Voltage) -> Bool {
       or (@power_at(voltage) == @power_at(other) and voltage <= other))
 }
 
+// Whether `best` is the best voltage that the tracker is at from move `first` up to move `end`.
+spec fn PowerCurve.is_best_between(
+  self,
+  start: Leg,
+  step: VoltageStep,
+  first: Int,
+  end: Int,
+  best: Voltage,
+) -> Bool {
+  (any moves in first..end { @leg_after(start, step, moves).to == best })
+    and every moves in first..end { @is_as_good(best, @leg_after(start, step, moves).to) }
+}
+
 // Whether the tracker comes back to a step that it has taken before, so that it repeats that lap
 // for ever, and `center` is the best voltage of the lap.
 spec fn PowerCurve.ends_up_circling(self, start: Leg, step: VoltageStep, center: Voltage) -> Bool {
@@ -161,8 +174,7 @@ spec fn PowerCurve.ends_up_circling(self, start: Leg, step: VoltageStep, center:
     any end: Int {
       0 <= first < end
         and @leg_after(start, step, first) == @leg_after(start, step, end)
-        and any moves in first..end { @leg_after(start, step, moves).to == center }
-        and every moves in first..end { @is_as_good(center, @leg_after(start, step, moves).to) }
+        and @is_best_between(start, step, first, end, center)
     }
   }
 }
@@ -176,20 +188,44 @@ fn PowerCurve.settle(self, start: Leg, step: VoltageStep) -> Voltage {
   claim if @circles(start.to, start.from, step) { result == start.to }
   claim if @circles(start.from, start.to, step) { result == start.from }
 
-  var lap_start = start, best = start.to, leg = start, moves = 0, next_restart = 1
+  spec center = if @power_at(start.to) > @power_at(start.from) { start.to } else { start.from }
+  spec is_circling = @is_around(center, start, step)
+
+  var leg = start, moves = 0
+  var lap_start = start, first = 0, best = start.to
   loop {
+    invariant 0 <= first <= moves
+    invariant @limits.has(leg.from) and @limits.has(leg.to) and @limits.has(best)
+    invariant leg == @leg_after(start, step, moves) and lap_start == @leg_after(start, step, first)
+    invariant @is_best_between(start, step, first, moves + 1, best)
+    invariant @is_as_good(best, leg.to) and @is_as_good(best, lap_start.to)
+    invariant if is_circling {
+      @is_around(center, leg, step) and (best == center or @circles(center, best, step))
+    }
+
     leg = @next_leg(leg, step)
     moves += 1
-    if leg == lap_start { return best }
+    prove leg == @leg_after(start, step, moves)
+    if leg == lap_start {
+      prove @is_best_between(start, step, first, moves, best)
+      return best
+    }
 
-    if moves == next_restart {
+    if moves - first > first {
       lap_start = leg
+      first = moves
       best = leg.to
-      next_restart *= 2
-    } else if (@power_at(leg.to), best) > (@power_at(best), leg.to) {
+    } else if @power_at(leg.to) > @power_at(best)
+        or (@power_at(leg.to) == @power_at(best) and leg.to < best) {
       best = leg.to
     }
   }
+}
+
+// Whether the step is to or from `center`, and is part of circling it.
+spec fn PowerCurve.is_around(self, center: Voltage, leg: Leg, step: VoltageStep) -> Bool {
+  (leg.to == center and @circles(center, leg.from, step))
+    or (leg.from == center and @circles(center, leg.to, step))
 }
 
 // Whether a move between `center` and `side` is part of circling `center`: a step either way from
@@ -237,16 +273,19 @@ pub fn PowerCurve.local_peak_at(
   }
 
   // One that's still climbing is judged by the hill where it would settle, however far away.
-  spec end = @settle(Leg { from: previous, to: voltage }, step)
-  claim @limits.has(end) and @ends_up_circling(Leg { from: previous, to: voltage }, step, end)
-  claim result
-    == if (@power_at(previous) > 0 or @power_at(voltage) > 0)
-        and @power_at(end) > 0
-        and @hilltop(end).power * 100 < @global_peak().power * 99 {
+  claim if @power_at(previous) == 0 and @power_at(voltage) == 0 {
+    result is none
+  } else {
+    start = Leg { from: previous, to: voltage }
+    end = @settle(start, step)
+    @ends_up_circling(start, step, end)
+      and result
+        == if @power_at(end) > 0 and @hilltop(end).power * 100 < @global_peak().power * 99 {
           @hilltop(end)
         } else {
           none
         }
+  }
 
   // Past open circuit the curve is flat at zero, which isn't on any hill, and isn't a climb.
   if @power_at(previous) == 0 and @power_at(voltage) == 0 { return none }

@@ -1,7 +1,7 @@
 // The maximum power point tracker. At every interval it sweeps a grid of voltages, returns to the
 // best of them, and then climbs from there by perturbing the voltage and observing the power.
 // All that it knows of the field is the power at the voltage that it commanded.
-import ./power_curve { OperatingPoint }
+import ./power_curve { Leg, OperatingPoint, PowerCurve }
 import ./units { Limits, Power, Voltage, VoltageStep, Volts }
 
 // The grid starts at the lower limit, and has every `grid_step` from there that's within the
@@ -50,6 +50,9 @@ pub type Tracker {
   claim @settings.limits.low <= @voltage <= @settings.limits.high
   claim @settings.limits.has(@previous_voltage) and @settings.limits.has(@best.voltage)
   claim @settings.is_on_schedule(@tick, @move, @voltage)
+  claim if @move is :up { @previous_voltage < @voltage }
+  claim if @move is :down { @previous_voltage > @voltage }
+  claim if @move is :hold { @settings.limits.low == @settings.limits.high }
   claim @swept.size == min(@tick % @settings.sweep_interval, @settings.grid_size())
   claim @swept.size == 0 or is_best_of(@best, @swept)
   claim if @move is :sweep and @swept.size > 0 { @best.voltage < @voltage }
@@ -96,7 +99,7 @@ spec fn Tracker.swept_with(self, power: Power) -> [OperatingPoint] {
 // Takes the power that was measured during this tick, and chooses the voltage for the next.
 pub fn Tracker.advance(edit self, power: Power) {
   claim @settings == old @settings and @tick == old @tick + 1
-  claim @previous_voltage == old @voltage
+  claim @previous_voltage == old @voltage and @previous_power == power
   claim if @move is not :sweep { -@settings.step <= @voltage - old @voltage <= @settings.step }
   claim @swept
     == if @tick % @settings.sweep_interval == 0 { [] } else { (old self).swept_with(power) }
@@ -163,6 +166,16 @@ fn Tracker.should_go_up(self, power: Power) -> Bool {
     :down => power <= @previous_power
     :sweep | :returning | :hold => true
   }
+}
+
+// In steady light, the moves that `PowerCurve.next_leg` foresees are the tracker's own.
+pub proof fn its_moves_are_foreseen(tracker: Tracker, curve: PowerCurve, best_voltage: Voltage) {
+  require curve.limits == tracker.settings.limits, tracker.move.is_tracking
+  require tracker.previous_power == curve.power_at(tracker.previous_voltage)
+
+  spec leg = Leg { from: tracker.previous_voltage, to: tracker.voltage }
+  spec command = tracker.next_command(curve.power_at(tracker.voltage), best_voltage)
+  claim command.0 is :sweep or command.1 == curve.next_leg(leg, tracker.settings.step).to
 }
 
 spec fn is_on_grid(settings: Settings, voltage: Voltage) -> Bool {
