@@ -1,12 +1,14 @@
 // Runs the tracker against the field, one tick at a time.
 import parallel
+import ./account
 import ./cell { Irradiance }
 import ./field { Field, combine, is_peak_at_any_voltage, peak_at_any_voltage }
 import ./power_curve { OperatingPoint, PowerCurve }
 import ./ratings { Clipped, Ratings }
 import ./sky { Elapsed, Sky, Weather }
+import ./strings { StringCurve }
 import ./tracker { Move, Settings, Tracker }
-import ./units { Power, Voltage }
+import ./units { Limits, Power, Voltage }
 
 pub data Scenario {
   field: Field,
@@ -98,18 +100,32 @@ pub data Conditions {
 
 pub fn Scenario.conditions(self, sky: Sky, tick: Int, looks_past_limits: Bool) -> Conditions {
   claim result.time == @tick_length * tick
+  claim curve_at(@field, sky, result.time, @tracker.limits) == result.curve
   claim before Field.lights(_, _, time) { time == @tick_length * tick }
 
   time = @tick_length * tick
-  lights = @field.lights(sky, time)
-  strings = @field.solve_strings(lights)
-  curve = combine(strings, @tracker.limits)
+  Solution { lights, strings, curve } = solve(@field, sky, time, @tracker.limits)
   Conditions {
     time,
     mean_light: lights.sum(row => row.sum()) / F64(@field.rows * @field.modules_per_string),
     curve,
     unlimited: if looks_past_limits { peak_at_any_voltage(strings, curve) } else { none },
   }
+}
+
+// A tick's curve, for claims. It's optional, since a proof reads a panic as none.
+pub fn curve_at(field: Field, sky: Sky, time: Elapsed, limits: Limits) -> PowerCurve? {
+  solve(field, sky, time, limits).curve
+}
+
+data Solution { lights: List<List<Irradiance>>, strings: List<StringCurve>, curve: PowerCurve }
+
+// `conditions` and `curve_at` share this call, so that a proof can see that they agree.
+fn solve(field: Field, sky: Sky, time: Elapsed, limits: Limits) -> Solution {
+  lights = field.lights(sky, time)
+  strings = field.solve_strings(lights)
+  curve = combine(strings, limits)
+  Solution { lights, strings, curve }
 }
 
 // Solving the strings takes nearly all the time, so the cores share this many ticks at once.
@@ -162,6 +178,11 @@ pub fn run<E>(scenario: Scenario, looks_past_limits: Bool, record: fn(Sample) fa
     }
   }
 
+  // It's what the plain account adds during that tick.
+  claim before deliver(sample, _) {
+    account.adds(scenario, Sky(scenario.weather), deliver.calls.size, sample)
+  }
+
   // The tracker measures what the inverter took.
   claim before Tracker.advance(_, power) {
     last Sample.new returned sample and power == sample.harvested
@@ -171,6 +192,7 @@ pub fn run<E>(scenario: Scenario, looks_past_limits: Bool, record: fn(Sample) fa
   var tracker = Tracker(scenario.tracker)
   for first in 0..scenario.ticks by batch_size {
     invariant tracker.settings == settings and tracker.tick == first
+    invariant account.of(scenario, sky, first) is some(now) and identical(tracker, now.tracker)
     invariant deliver.calls.size == tracker.tick
     invariant tracker.move is :sweep
       or (last deliver(previous, _) returned _
@@ -180,6 +202,8 @@ pub fn run<E>(scenario: Scenario, looks_past_limits: Bool, record: fn(Sample) fa
     batch = parallel.filled_by(count, at => scenario.conditions(sky, first + at, looks_past_limits))
     for at, conditions in batch {
       invariant tracker.settings == settings and tracker.tick == first + at
+      invariant account.of(scenario, sky, first + at) is some(now)
+        and identical(tracker, now.tracker)
       invariant deliver.calls.size == tracker.tick
       invariant tracker.move is :sweep
         or (last deliver(previous, _) returned _
@@ -189,7 +213,13 @@ pub fn run<E>(scenario: Scenario, looks_past_limits: Bool, record: fn(Sample) fa
         conditions.time, conditions.mean_light, tracker, conditions.curve, conditions.unlimited,
         scenario.ratings,
       )
+      prove curve_at(scenario.field, sky, conditions.time, settings.limits) == conditions.curve
+      spec before = tracker
       tracker.advance(sample.harvested)
+      prove before.advanced(sample.harvested) is some(next) and identical(next, tracker)
+      prove account.of(scenario, sky, first + at + 1) is some(next)
+        and identical(tracker, next.tracker)
+      prove account.adds(scenario, sky, first + at, sample)
       deliver(sample, record)
     }
   }

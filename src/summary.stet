@@ -1,8 +1,10 @@
 // What a run comes to: its energy, its sweeps, its stretches on a local peak, and what the
 // inverter's limits cost.
+import ./account
 import ./meter { Energy, LimitCost, Meter }
 import ./power_curve { OperatingPoint }
 import ./simulation { Sample, Scenario }
+import ./sky { Sky }
 import ./units { Watts }
 
 // A sweep, and the return to its best voltage. The end of the run may cut either short.
@@ -59,6 +61,14 @@ pub fn Summary.losses(self) -> Losses {
   Losses { in_sweeps, on_local_peaks, other: @total.lost() - in_sweeps - on_local_peaks }
 }
 
+// Whether the meter has the energy of the plain account, for as many ticks as it has counted.
+spec fn is_total_of(scenario: Scenario, sky: Sky, meter: Meter) -> Bool {
+  account.of(scenario, sky, meter.ticks) is some(plain)
+    and meter.available == plain.available
+    and meter.harvested == plain.harvested
+    and meter.clipped_by_power + meter.clipped_by_current == plain.clipped
+}
+
 // Runs the scenario, and divides it into at most `max_periods` periods.
 pub fn summarize(scenario: Scenario, max_periods: Int) -> Summary {
   require max_periods > 0
@@ -66,6 +76,7 @@ pub fn summarize(scenario: Scenario, max_periods: Int) -> Summary {
   claim result.other_loss() >= 0
   claim result.limit_cost.limits == scenario.tracker.limits
   claim result.limit_cost.within == result.total.available
+  claim is_total_of(scenario, Sky(scenario.weather), result.total)
 
   var summary = Summary {
     limit_cost: LimitCost(scenario.tracker.limits),
@@ -75,8 +86,11 @@ pub fn summarize(scenario: Scenario, max_periods: Int) -> Summary {
 
   simulation.run(scenario, looks_past_limits: true, sample => {
     invariant summary.other_loss() >= 0
+    invariant is_total_of(scenario, Sky(scenario.weather), summary.total)
     invariant summary.limit_cost.within == summary.total.available
 
+    prove sample.time == scenario.tick_length * summary.total.ticks
+    prove account.adds(scenario, Sky(scenario.weather), summary.total.ticks, sample)
     summary.add(sample)
   })
 
@@ -87,6 +101,8 @@ fn Summary.add(edit self, sample: Sample) {
   claim @total.ticks == old @total.ticks + 1
   claim @total.available == old @total.available + sample.available.power.units
   claim @total.harvested == old @total.harvested + sample.harvested.units
+  claim @total.clipped_by_power == old @total.clipped_by_power + sample.clipped.by_power.units
+  claim @total.clipped_by_current == old @total.clipped_by_current + sample.clipped.by_current.units
   claim @limit_cost.within == old @limit_cost.within + sample.available.power.units
 
   // A tick's loss is counted once: in a sweep, in a stretch, or else as other loss.

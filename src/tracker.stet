@@ -127,6 +127,13 @@ pub fn Tracker.advance(edit self, power: Power) {
   @previous_power = power
 }
 
+// The tracker of the next tick, for claims. It's optional, since a proof reads a panic as none.
+pub fn Tracker.advanced(self, power: Power) -> Tracker? {
+  var next = self
+  next.advance(power)
+  next
+}
+
 fn Tracker.next_command(self, power: Power, best_voltage: Voltage) -> (Move, Voltage) {
   spec limits = @settings.limits
 
