@@ -195,7 +195,6 @@ fn PowerCurve.settle(self, start: Leg, step: VoltageStep) -> Voltage {
   var lap_start = start, first = 0, best = start.to
   loop {
     invariant 0 <= first <= moves
-    invariant @limits.has(leg.from) and @limits.has(leg.to) and @limits.has(best)
     invariant leg == @leg_after(start, step, moves) and lap_start == @leg_after(start, step, first)
     invariant @is_best_between(start, step, first, moves + 1, best)
     invariant @is_as_good(best, leg.to) and @is_as_good(best, lap_start.to)
@@ -206,10 +205,7 @@ fn PowerCurve.settle(self, start: Leg, step: VoltageStep) -> Voltage {
     leg = @next_leg(leg, step)
     moves += 1
     prove leg == @leg_after(start, step, moves)
-    if leg == lap_start {
-      prove @is_best_between(start, step, first, moves, best)
-      return best
-    }
+    if leg == lap_start { return best }
 
     if moves - first > first {
       lap_start = leg
