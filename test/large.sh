@@ -29,3 +29,13 @@ expect_lines 22 report --rows 10000 --modules 20 --cells 1000 --bypass-diodes 10
 expect_lines 100002 curve --min-voltage 0 --max-voltage 10000
 expect_lines 366 series --duration 8760h --tick 24h --sweep-interval 2400h \
   --wind-speed 200 --cloud-size 0.1
+
+# The smallest and the largest ratings, on the field with the most power.
+expect_lines 3 size 1 1000000000 --max-current 1000000 --rows 10000 --modules 20 --cells 1000 \
+  --bypass-diodes 1000 --photocurrent 1000 --sunlight 2000 --series-resistance 0 --ideality 10 \
+  --cloud-cover 0 --min-voltage 9990 --max-voltage 10000 --duration 200ms
+
+# Ratings over the widest limits, where the look-ahead has the most steps to follow.
+expect_lines 101 series --max-power 50000 --max-current 8 --rows 1 --modules 400 --cloud-cover 0 \
+  --min-voltage 0 --max-voltage 10000 --grid-step 10000 --step 0.1 --duration 10s
+expect_lines 10001 size $(seq 1 10000) --duration 10s

@@ -32,3 +32,22 @@ awk '/^(Available|Harvested) .* Wh/ { print $1, $2 }' report.txt | diff energy -
 
 # The defaults give the figures that README.md shows.
 printf 'Available 2038.265\nHarvested 1925.891\n' | diff energy -
+
+# With ratings of 16 kW and 30 A, no tick harvests more than either allows.
+"$PROGRAM" series --max-power 16000 --max-current 30 | awk -F, '
+  function broken(rule) { print "line " NR ": " rule ": " $0; failed = 1; exit 1 }
+  NR == 1 { next }
+  {
+    if ($5 > 16000 || $5 > $4 * 30 + 0.0001) broken("more was harvested than a rating allows")
+    if ($5 > $9 || $9 > $6) broken("the usable power is out of order")
+    harvested += $5; clipped += $6 - $9; ticks += ($9 < $6)
+  }
+  END {
+    if (failed) exit 1
+    printf "%.3f,%.3f,%.3f\n", harvested / 36000, clipped / 36000, ticks / 10
+  }
+' > rated
+
+# That rating's row has the same energy as its series, among a thousand others.
+"$PROGRAM" size $(seq 11000 10 21000) --max-current 30 | grep '^16000,' | cut -d, -f3,4,6 \
+  | diff rated -
