@@ -191,8 +191,26 @@ fn PowerCurve.settle(self, start: Leg, step: VoltageStep) -> Voltage {
   spec center = if @power_at(start.to) > @power_at(start.from) { start.to } else { start.from }
   spec is_circling = @is_around(center, start, step)
 
-  var leg = start, moves = 0
-  var lap_start = start, first = 0, best = start.to
+  // Steps that all gain can't make a lap, so a long climb needs no search for one.
+  var leg = @next_leg(start, step), moves = 1
+  prove start == @leg_after(start, step, 0)
+  is_going_up = leg.to > leg.from
+  if @power_at(leg.to) > @power_at(leg.from) {
+    loop {
+      invariant moves > 0 and leg == @leg_after(start, step, moves)
+      invariant @limits.has(leg.from) and @limits.has(leg.to)
+      invariant @power_at(leg.to) > @power_at(leg.from) and is_going_up == (leg.to > leg.from)
+      invariant if is_circling { @is_around(center, leg, step) }
+
+      reach = @limits.around(leg.to, step)
+      next = if is_going_up { reach.high } else { reach.low }
+      if @power_at(next) <= @power_at(leg.to) { break }
+      leg = Leg { from: leg.to, to: next }
+      moves += 1
+    }
+  }
+
+  var lap_start = leg, first = moves, best = leg.to, longest_lap = 1
   loop {
     invariant 0 <= first <= moves
     invariant leg == @leg_after(start, step, moves) and lap_start == @leg_after(start, step, first)
@@ -207,7 +225,8 @@ fn PowerCurve.settle(self, start: Leg, step: VoltageStep) -> Voltage {
     prove leg == @leg_after(start, step, moves)
     if leg == lap_start { return best }
 
-    if moves - first > first {
+    if moves - first == longest_lap {
+      longest_lap *= 2
       lap_start = leg
       first = moves
       best = leg.to
