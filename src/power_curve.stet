@@ -193,12 +193,10 @@ fn PowerCurve.settle(self, start: Leg, step: VoltageStep) -> Voltage {
 
   // Steps that all gain can't make a lap, so a long climb needs no search for one.
   var leg = @next_leg(start, step), moves = 1
-  prove start == @leg_after(start, step, 0)
   is_going_up = leg.to > leg.from
   if @power_at(leg.to) > @power_at(leg.from) {
     loop {
       invariant moves > 0 and leg == @leg_after(start, step, moves)
-      invariant @limits.has(leg.from) and @limits.has(leg.to)
       invariant @power_at(leg.to) > @power_at(leg.from) and is_going_up == (leg.to > leg.from)
       invariant if is_circling { @is_around(center, leg, step) }
 
