@@ -16,6 +16,8 @@ the tracker sweeps a grid of voltages, steps back to the best one, and then pert
     tmp/main report --rows 2 --modules 18 --bypass-diodes 2 --wind-speed 1 --cloud-cover 0.6
     tmp/main series --sweep-interval 20s --duration 2m > tmp/series.csv
     tmp/main curve --at 80s > tmp/curve.csv
+    tmp/main report --max-power 16000 --max-current 30
+    tmp/main size 14000 16000 18000 20000
     tmp/main --help
 
 Every option has a default. `--help` lists the shared ones, and `report --help` or `curve --help`
@@ -62,16 +64,63 @@ above them. Each figure is rounded by itself, so the last digits may not add up.
 | `voltage_v`, `harvested_w` | The tracker's command, and the power there |
 | `available_w`, `best_voltage_v` | The global peak within the inverter's limits |
 | `local_peak_v` | The local peak that holds the tracker, or empty if none does |
+| `usable_w` | Only with a rating: the most that the inverter would take within the limits |
 
 The tracker is on a local peak when it isn't sweeping or returning, and, if the light stayed as it
-is, it would settle on a hill whose top is more than 1% below the global peak. That top is the local
-peak.
+is, its own moves would end up circling on a hill whose top is more than 1% below the global peak.
+That top is the local peak.
 
 **`curve`** prints the field's power and each string's current at one moment, as CSV, for every
 0.1 V within the inverter's limits.
 
+## Choosing a size
+
+`--max-power WATTS` and `--max-current AMPS` give the inverter its ratings. Each is absent by
+default, and then limits nothing. At each voltage the inverter takes the least of the field's power,
+the power rating, and that voltage times the current rating. That's what is harvested, what the
+tracker measures, and what local and global peaks are judged on.
+
+A tick's usable power is the most that the inverter would take at one voltage within the limits.
+What the available power has over that is clipped: by power if the usable power equals the power
+rating, and otherwise by current. With a rating, a report shows both kinds, marks the timeline's
+lines that have a clipped tick, and counts the tracker's losses from the usable power. The available
+power, `best_voltage_v`, the cost of the limits and `curve` ignore the ratings.
+
+**`size`** compares power ratings in the same weather, and prints a row of CSV for each. A long list
+takes about as long as one report. `--max-current` applies to every row, and `--max-power` is
+refused.
+
+    $ tmp/main size 14000 16000 18000 20000
+    max_power_w,dc_ac_ratio,harvested_wh,clipped_wh,clipped_percent,clipped_s
+    14000,1.48,1568.966,383.881,18.83,254.900
+    16000,1.30,1695.461,248.257,12.18,232.500
+    18000,1.15,1804.027,132.280,6.49,191.800
+    20000,1.04,1896.548,33.035,1.62,166.700
+
+| Column | Meaning |
+|-|-|
+| `max_power_w` | The power rating |
+| `dc_ac_ratio` | The field's power at any voltage with 1000 W/m2 on every module, over the rating |
+| `harvested_wh` | The harvest, as in the report for that `--max-power` |
+| `clipped_wh` | Both kinds of clipping |
+| `clipped_percent` | Their share of the available energy, or empty if that's zero |
+| `clipped_s` | The total length of the clipped ticks |
+
+1. Describe your field, your weather, and the inverter's limits and current rating.
+2. List the sizes that you could buy, and take the smallest whose clipping you can accept. Above, 18
+   kW is the smallest that clips under 10%, and 2 kW more would harvest another 5%.
+3. Run `report` with that `--max-power`. If much is clipped by current, a higher power rating won't
+   win that back.
+4. Try other values of `--seed`, `--sunlight` and `--cloud-cover`. The sun doesn't move, so a run
+   isn't a day or a year.
+
 ## What could mislead you
 
+- **The ratings are on the DC side, with no conversion loss.** `dc_ac_ratio` divides by that rating
+  too. A data sheet's AC rating is a little lower than the DC power that reaches it.
+- **A real inverter clips by raising its voltage, while `voltage_v` is only the command.** Here the
+  power is cut at the commanded voltage, so a clipped tick doesn't show the voltage that the field
+  would really be at, or whether that's within the limits.
 - **More bypass diodes never help.** A module has one light, so its diodes conduct together, and any
   beyond the first only add to the drop. The default field has 2043 Wh available with one diode, and
   2032 Wh with six. Don't use shadesim to choose their number.
@@ -91,10 +140,14 @@ For every tick of any run, whatever the light:
 - Outside a sweep, the command is at most one step from the one before it.
 - A sweep starts at every interval, and visits each grid voltage exactly once and no other voltage,
   unless the run ends first. No tick is skipped or repeated.
-- The harvest is the power at the commanded voltage on that tick's curve, and it's what the tracker
-  measures. What's available is that curve's highest power.
+- The harvest is the most that the ratings allow of the power at the commanded voltage on that
+  tick's curve, and it's what the tracker measures. So it's never over the power rating, or the
+  voltage times the current rating.
+- What's available is that curve's highest power, and what's usable is the most that the inverter
+  would take from it. The difference is clipped: by power just if the usable power equals the power
+  rating, and otherwise by current.
 - A local peak is only marked while the tracker isn't sweeping or returning. It's more than 1% below
-  what's available, and there's a valley between it and every higher point.
+  what's usable, and in what the inverter takes, there's a valley between it and every higher point.
 - In a report, the tick's power at any voltage is the most that its strings give at any multiple of
   0.1 V from 0 to 10000 V, and the lowest voltage wins a tie. So it doesn't depend on the limits or
   on the tracker's settings.
@@ -105,20 +158,28 @@ For the tracker, whatever power it measures:
 - A move up or down is a whole step that way, unless a limit is nearer. After measuring no power,
   it makes no `up` move unless it's at the lower limit.
 - When it isn't sweeping or returning, and circles a voltage from which a step either way loses
-  power, it's marked just if the top of that hill is more than 1% below what's available.
-- While it's still climbing, it's judged in the same way by the hill where its steps would stop
-  gaining power, however many steps away that is.
+  power and the next step leads back, it's marked just if the top of that hill is more than 1% below
+  what's usable.
+- While it's still climbing, it's judged in the same way by the best voltage among the moves that it
+  would end up repeating in steady light, however many steps away that is. Each move that's foreseen
+  is the one that the tracker would make, short steps and turns at a limit included. It isn't marked
+  if both ends of its last step have no power.
 
 For a run's totals:
 - The harvested energy never exceeds the available energy.
 - Each tick is counted once, and no loss is counted both in a sweep and on a local peak.
+- Before rounding, the harvest, the two kinds of clipping and the three losses add up exactly to the
+  available energy, and none is negative.
+- Before rounding, each rating of `size` has the available, harvested and clipped energy of the
+  report for that `--max-power`, whatever other ratings are listed. Its clipped ticks are those with
+  less usable than available power.
 - Before rounding, the energy lost below the limits, lost above them and left within them adds up
   exactly to the energy at any voltage, and none is negative. What's left is the available energy.
 
 For any options:
-- The scenario that `report` and `series` run has the value of every option about the field, the
-  weather, the tracker and the timing. Times that are in range are refused only if they aren't whole
-  ticks, or if the interval isn't longer than a sweep.
+- The scenario that `report`, `series` and `size` run has the value of every option about the field,
+  the weather, the ratings, the tracker and the timing. Times that are in range are refused only if
+  they aren't whole ticks, or if the interval isn't longer than a sweep.
 
 The proofs start once the command line has been read, and stop before anything is printed. They take
 each string's solved curve, its interpolation and the rounding to 1 mW as given, and don't show that
@@ -131,15 +192,16 @@ random numbers or a file.
   its brightest module's photocurrent. Tests also measure the clouds' cover, edges, speed and
   bearing.
 - That the tracker climbs peaks and escapes local ones, and that it settles where its marks foresaw.
-  On generated curves in steady light, the marks are compared with where it really settles. For a
-  tracker that's still climbing, that leaves out ties, and steps that a limit cuts short (NOTES.md).
+  On generated curves in steady light, every tick's mark is compared with where it really settles.
+- The field's power in `dc_ac_ratio`, which is compared with a look at every voltage.
 - That a report's cost of the limits is the sum over its ticks, with each loss on its own side. It's
   compared with a look at every voltage, and its total with that under other limits and trackers.
 - Reading the command line, and that the physics uses what the options say. With no option at its
   default, `curve` and `series` are compared with the model, in light from the program's own clouds.
 - All that's printed, including the conversion to watt-hours. A report's cost of the limits is
-  compared with worked examples, and each other part with the series of the same run. A script
-  checks the limits, the steps, the sweeps and the energy on the built program's output, and that a
-  second run prints the same series.
+  compared with worked examples, and each other part with the series of the same run. Rows of
+  `size` are compared with their reports and series. A script checks the limits, the steps, the
+  sweeps, the ratings and the energy on the built program's output, and that a second run prints the
+  same series.
 
 The options' ranges are checked at run time, and so is the solver's convergence.
