@@ -1,21 +1,25 @@
 # Notes
 
 ## Open questions about the spec
-- Is a tracker that's stranded past open circuit "climbing"? It steps down through no power, and may
-  end up on a local peak. It's taken not to be, so that such runs print what they did: it isn't
-  marked while both ends of its last step have no power.
+- What should `--recheck` do when the tracker was on a grid voltage just before the sweep? Its ticket
+  gives every sweep but the first a recheck, but that one would visit a grid voltage twice, against
+  SPEC.md and rule 3. The rule is kept: such a sweep has no recheck, and ends as it does without the
+  option. To recheck there too, rule 3 would have to leave the recheck out, or the grid would have to
+  save that voltage for last.
 
 ## Rules that must always hold
 1. The tracker never commands a voltage outside the inverter's limits.
 2. Between sweeps, the command changes by at most one step a tick.
-3. A sweep starts at every interval, and visits each grid voltage exactly once.
+3. A sweep starts at every interval, and visits each grid voltage exactly once, counting its recheck.
 4. A run never harvests more energy than the strings had available.
 5. A string's curve obeys the diode equation, with shaded modules bypassed.
 6. The tracker is only said to sit on a local peak when there's a higher peak beyond a valley. While
    it circles on such a hill in steady light, every tick is marked. A tracker that's still climbing
    is judged by the hill where its own moves would end up circling in steady light, however many
    steps away that is, short steps and turns at a limit included. Peaks are judged on what the
-   inverter takes, so a hill that reaches the power rating is never a local peak.
+   inverter takes, so a hill that reaches the power rating is never a local peak. A tracker that's
+   stranded past open circuit, with no power at either end of its last step, isn't climbing, and
+   isn't marked.
 7. The same options always give the same output.
 8. Before rounding, the energy lost below the limits, lost above them and left within them adds up
    exactly to the energy at any voltage, and none of them is negative.
@@ -24,7 +28,8 @@
 11. Before rounding, the harvest, the two kinds of clipping and the three losses add up exactly to
     the available energy, and none is negative.
 12. Each row of `size` agrees with the report for that `--max-power`, whatever other ratings are
-    listed.
+    listed, with `--recheck` or without.
+13. A sweep's best voltage is always one at which that sweep measured its most power.
 
 ## Other rules
 - Cells are at 25 °C, and have no reverse breakdown. The sun doesn't move, and rows don't shade each
@@ -53,9 +58,13 @@
   is rounded by itself.
 - The first sweep starts at time 0. A sweep visits one voltage a tick, upward from the lower limit,
   so it only visits the upper limit if that's on the grid. The lowest voltage wins a tie.
-- After a sweep, the tracker returns to the best voltage one step a tick.
-- The sweep interval has to be longer than a sweep. The next sweep interrupts a return that isn't
-  finished, and the end of the run cuts either short.
+- With `--recheck`, every sweep but the first has one more tick after its grid, at the voltage
+  commanded just before it began, even during a return, unless that's a grid voltage. The recheck
+  wins a tie with any other tick of its sweep. It's part of the sweep in all but `Visited`.
+- After a sweep, the tracker returns from its last voltage to its best, one step a tick.
+- The sweep interval has to be longer than a sweep. With `--recheck` that counts the recheck, even
+  if the run never has one. The next sweep interrupts a return that isn't finished, and the end of
+  the run cuts either short.
 - The duration and the sweep interval have to be whole numbers of ticks.
 - The tracker takes a shorter step to land on a limit or on the sweep's best voltage. It turns back
   at a limit, and otherwise goes down while it measures no power. It also turns back if a step
