@@ -27,6 +27,13 @@ test "each size has its own tracker, from the first tick to the last" {
   expect_agreement(scenario, [1200, 1, 1_000_000_000, 700, 1200])
 }
 
+test "each size makes its own rechecks" {
+  tracker = Settings { ..short_run.tracker, step: 2.3, sweep_interval: 40, rechecks: true }
+  scenario = Scenario { ..short_run, tracker, ticks: 140 }
+  expect samples_of(scenario).count(sample => sample.move is :recheck) == 3
+  expect_agreement(scenario, [700, 1_000_000_000])
+}
+
 // The field gives up to 2100 W and 18 A.
 type Watt = Int where 1 <= it <= 2500
 type Sizes = List<Watt> where 1 <= it.size <= 3
@@ -37,6 +44,7 @@ test "each size agrees with a run of its own, whatever other sizes are listed" (
   tenths_of_amps: Tenths?,
   step: Tenths,
   seed: u64,
+  rechecks: Bool,
 ) {
   scenario = Scenario {
     ..short_run,
@@ -46,6 +54,7 @@ test "each size agrees with a run of its own, whatever other sizes are listed" (
       step: units.Volts.units(step),
       grid_step: 50,
       sweep_interval: 9,
+      rechecks,
     },
     tick_length: 2s,
     ticks: 14,

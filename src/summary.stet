@@ -133,7 +133,7 @@ fn Summary.add_to_period(edit self, sample: Sample) {
 
   edit period = @periods[@periods.size - 1]
   period.meter.add(sample)
-  if sample.move is :sweep { period.has_sweep = true }
+  if sample.move.is_sweeping { period.has_sweep = true }
   if sample.local_peak is not none { period.has_local_peak = true }
 }
 

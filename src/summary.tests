@@ -43,6 +43,26 @@ test "each sweep is listed with the voltage that the tracker returned to" {
   }
 }
 
+test "a recheck is part of its sweep and marks its period, but isn't a visit to the grid" {
+  scenario = Scenario {
+    ..short_run,
+    weather: Weather { ..short_run.weather, cloud_cover: 0.0 },
+    tracker: Settings { ..short_run.tracker, rechecks: true },
+    ticks: 120,
+  }
+
+  samples = samples_of(scenario)
+  recheck = samples[113]
+  expect recheck.move is :recheck and recheck.voltage == samples[99].voltage
+
+  summary = summarize(scenario, 120)
+  sweep = summary.sweeps[1]
+  expect_meter(sweep.meter, samples[100..114])
+  expect sweep.visited == 13
+  expect sweep.best == OperatingPoint { voltage: recheck.voltage, power: recheck.harvested }
+  expect summary.periods[113].has_sweep and not summary.periods[114].has_sweep
+}
+
 test "the end of the run cuts a sweep short" {
   sweeps = summarize(Scenario { ..short_run, ticks: 105 }, 1).sweeps
   expect sweeps.map(sweep => sweep.visited) == [13, 5]

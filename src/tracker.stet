@@ -1,5 +1,6 @@
 // The maximum power point tracker. At every interval it sweeps a grid of voltages, returns to the
 // best of them, and then climbs from there by perturbing the voltage and observing the power.
+// A sweep may end with a recheck of the voltage that the tracker had just before it.
 // All that it knows of the field is the power at the voltage that it commanded.
 import ./power_curve { Leg, OperatingPoint, PowerCurve }
 import ./units { Limits, Power, Voltage, VoltageStep, Volts }
@@ -10,29 +11,49 @@ pub fn grid_size(limits: Limits, grid_step: VoltageStep) -> Int {
   (limits.high - limits.low).units / grid_step.units + 1
 }
 
+// The ticks that an interval has to allow for its sweep.
+pub fn longest_sweep(limits: Limits, grid_step: VoltageStep, rechecks: Bool) -> Int {
+  grid_size(limits, grid_step) + if rechecks { 1 } else { 0 }
+}
+
 pub data Settings {
   limits: Limits,
   step: VoltageStep,
   grid_step: VoltageStep,
   sweep_interval: Int,  // in ticks, from the start of one sweep to the start of the next
-} where sweep_interval > grid_size(limits, grid_step)
+  rechecks: Bool = false,
+} where sweep_interval > longest_sweep(limits, grid_step, rechecks)
 
 pub fn Settings.grid_size(self) -> Int { grid_size(@limits, @grid_step) }
 
-// How the tracker came to its voltage. It only holds if the limits leave no room to move.
-pub table Move | label: Str | is_tracking: Bool {
-  sweep        | "sweep"    | false
-  returning    | "return"   | false
-  up           | "up"       | true
-  down         | "down"     | true
-  hold         | "hold"     | true
+// The recheck of a sweep that takes the tracker away from `voltage`. There's none at a grid
+// voltage, since a sweep visits each of those exactly once.
+fn Settings.recheck_of(self, voltage: Voltage) -> Voltage? {
+  if @rechecks and (voltage - @limits.low).units % @grid_step.units != 0 { voltage } else { none }
 }
 
-// A sweep starts at every interval, and climbs the grid by one voltage a tick.
+// How the tracker came to its voltage. It only holds if the limits leave no room to move.
+pub table Move | label: Str | is_sweeping: Bool | is_tracking: Bool {
+  sweep        | "sweep"    | true              | false
+  recheck      | "sweep"    | true              | false
+  returning    | "return"   | false             | false
+  up           | "up"       | false             | true
+  down         | "down"     | false             | true
+  hold         | "hold"     | false             | true
+}
+
+// A sweep starts at every interval, and climbs the grid by one voltage a tick. A recheck can only
+// come straight after that, off the grid, and never in the first sweep.
 pub spec fn Settings.is_on_schedule(self, tick: Int, move: Move, voltage: Voltage) -> Bool {
   phase = tick % @sweep_interval
   (move is :sweep) == (phase < @grid_size())
     and if move is :sweep { voltage == @limits.low + @grid_step * phase }
+    and if move is :recheck {
+      @rechecks
+        and tick >= @sweep_interval
+        and phase == @grid_size()
+        and not is_on_grid(self, voltage)
+    }
 }
 
 // The tracker during one tick. The ticks are numbered from 0.
@@ -42,7 +63,8 @@ pub type Tracker {
   pub readonly voltage: Voltage,
   pub readonly move: Move,
   pub readonly previous_voltage: Voltage,
-  best: OperatingPoint,  // the best that the latest sweep measured before this tick
+  recheck_voltage: Voltage?,  // the latest sweep's, if it has a recheck
+  best: OperatingPoint,       // the best that the latest sweep measured before this tick
   previous_power: Power,
   swept: ProofOnly<List<OperatingPoint>>,  // all that it measured before this tick
 }
@@ -75,6 +97,7 @@ pub fn Tracker.new(settings: Settings) -> Tracker {
     voltage,
     move: :sweep,
     previous_voltage: voltage,
+    recheck_voltage: none,
     best,
     previous_power: 0,
     swept: proof_only([]),
@@ -85,11 +108,13 @@ pub fn Tracker.new(settings: Settings) -> Tracker {
 pub fn Tracker.sweep_best(self, power: Power) -> OperatingPoint {
   claim is_best_of(result, @swept_with(power))
 
-  if @move is :sweep and (@tick % @settings.sweep_interval == 0 or power > @best.power) {
-    OperatingPoint { voltage: @voltage, power }
-  } else {
-    @best
+  is_best = match @move {
+    :sweep => @tick % @settings.sweep_interval == 0 or power > @best.power
+    :recheck => power >= @best.power
+    :returning | :up | :down | :hold => false
   }
+
+  if is_best { OperatingPoint { voltage: @voltage, power } } else { @best }
 }
 
 spec fn Tracker.swept_with(self, power: Power) -> [OperatingPoint] {
@@ -120,6 +145,7 @@ pub fn Tracker.advance(edit self, power: Power) {
   @swept =
     proof_only(if (@tick + 1) % @settings.sweep_interval == 0 { [] } else { @swept_with(power) })
   @tick += 1
+  if @tick % @settings.sweep_interval == 0 { @recheck_voltage = @settings.recheck_of(@voltage) }
   @move = move
   @previous_voltage = @voltage
   @voltage = voltage
@@ -142,7 +168,7 @@ fn Tracker.next_command(self, power: Power, best_voltage: Voltage) -> (Move, Vol
     :up => @voltage < result.1 == min(@voltage + @settings.step, limits.high)
     :down => @voltage > result.1 == max(@voltage - @settings.step, limits.low)
     :hold => limits.low == limits.high
-    :sweep | :returning => true
+    :sweep | :recheck | :returning => true
   }
 
   // It never heads further past open circuit, but it does turn back at the lower limit.
@@ -153,8 +179,10 @@ fn Tracker.next_command(self, power: Power, best_voltage: Voltage) -> (Move, Vol
     return (:sweep, @settings.limits.low + @settings.grid_step * phase)
   }
 
+  if @move is :sweep and @recheck_voltage is some(voltage) { return (:recheck, voltage) }
+
   reach = @settings.limits.around(@voltage, @settings.step)
-  if @move is :sweep | :returning and @voltage != best_voltage {
+  if not @move.is_tracking and @voltage != best_voltage {
     return (:returning, max(reach.low, min(best_voltage, reach.high)))
   }
 
@@ -171,7 +199,7 @@ fn Tracker.should_go_up(self, power: Power) -> Bool {
   match @move {
     :up => power > @previous_power
     :down => power <= @previous_power
-    :sweep | :returning | :hold => true
+    :sweep | :recheck | :returning | :hold => true
   }
 }
 

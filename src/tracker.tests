@@ -88,6 +88,48 @@ test "it holds if the limits are equal" {
   expect commands(follow(fixed, 4, (_, _) => 5)) == "sweep 30.0, hold 30.0, hold 30.0, sweep 30.0"
 }
 
+const rechecking = Settings { ..settings, rechecks: true }
+
+test "the first sweep has no recheck, and a later one that wins leaves no return" {
+  history = follow(rechecking, 49, (_, voltage) => hill(voltage, 36, 500))
+  expect commands(history[4..6]) == "sweep 50.0, return 48.0"
+  expect commands(history[39..])
+    == "up 36.0, sweep 10.0, sweep 20.0, sweep 30.0, sweep 40.0, sweep 50.0, "
+      + "sweep 36.0, up 38.0, down 36.0, down 34.0"
+}
+
+test "the return starts from a recheck that loses, and ends at the grid's lowest best voltage" {
+  history = follow(rechecking, 50, (tick, voltage) => {
+    if tick < 40 {
+      hill(voltage, 36, 500)
+    } else {
+      max(hill(voltage, 30, 80), hill(voltage, 40, 80))
+    }
+  })
+
+  expect commands(history[44..50])
+    == "sweep 50.0, sweep 36.0, return 34.0, return 32.0, return 30.0, up 32.0"
+}
+
+test "a recheck wins a tie, and may be above the grid's last voltage" {
+  history =
+    follow(rechecking, 47, (tick, voltage) => if tick < 40 { hill(voltage, 70, 900) } else { 7 })
+  expect commands(history[44..]) == "sweep 50.0, sweep 55.0, down 53.0"
+}
+
+test "a sweep that interrupts a return rechecks where that had got to" {
+  history =
+    follow(Settings { ..rechecking, sweep_interval: 7 }, 14, (_, voltage) => hill(voltage, 20, 500))
+  expect commands([history[6], history[12], history[13]]) == "return 46.0, sweep 46.0, return 44.0"
+}
+
+test "a sweep that begins from a grid voltage has no recheck, which would visit that twice" {
+  history = follow(rechecking, 47, (_, voltage) => hill(voltage, 38, 500))
+  expect commands(history[39..])
+    == "up 40.0, sweep 10.0, sweep 20.0, sweep 30.0, sweep 40.0, sweep 50.0, "
+      + "return 48.0, return 46.0"
+}
+
 type Tenths = Int where 1 <= it <= 60
 
 test "the rules hold whatever is measured" (
@@ -121,6 +163,57 @@ test "the rules hold whatever is measured" (
     expect cycle.filter(tracker => tracker.move is :sweep).map(tracker => tracker.voltage) == grid
     for at in grid.size..interval {
       expect (cycle[at].voltage - cycle[at - 1].voltage).units.abs() <= step
+    }
+  }
+}
+
+// There are few powers, so that they often tie.
+type Level = Int where 0 <= it <= 3
+
+test "with rechecks, each sweep and its return keep the rules whatever is measured" (
+  low: Tenths,
+  width: Tenths,
+  step: Tenths,
+  grid_step: Tenths,
+  rest: Tenths,
+  levels: List<Level>,
+) {
+  limits = Limits { low: Volts.units(low - 1), high: Volts.units(low + width - 2) }
+  grid = limits.voltages().chunks(grid_step).map(voltages => voltages[0])
+  interval = grid.size + 1 + rest
+  chosen = Settings {
+    limits,
+    step: Volts.units(step),
+    grid_step: Volts.units(grid_step),
+    sweep_interval: interval,
+    rechecks: true,
+  }
+
+  measured = List.filled_by(4 * interval, tick => Power((levels + [0])[tick % (levels.size + 1)]))
+  history = follow(chosen, measured.size, (tick, _) => measured[tick])
+  for start in 0..history.size by interval {
+    cycle = history[start..start + interval]
+    var visits = copy grid
+    if start > 0 { visits.push_unique(history[start - 1].voltage) }
+    expect cycle.filter(tracker => tracker.move.label == "sweep").map(tracker => tracker.voltage)
+      == visits
+
+    powers = measured[start..start + visits.size]
+    best = if visits.size > grid.size and powers.last() == powers.max() {
+      visits[grid.size]
+    } else {
+      visits[powers.find_where(power => power == powers.max()) else panic("a sweep has a tick")]
+    }
+
+    var is_back = false
+    for at in visits.size..interval {
+      from = cycle[at - 1].voltage
+      if from == best { is_back = true }
+      expect cycle[at].move.is_tracking == is_back
+      expect (cycle[at].voltage - from).units.abs() <= step
+      if not is_back {
+        expect (cycle[at].voltage - from).units == (best - from).units.clamp(-step, step)
+      }
     }
   }
 }
