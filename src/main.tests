@@ -486,6 +486,86 @@ test "size refuses no rating, a bad one or --max-power, and prints no CSV" with 
   })
 }
 
+test "series shows each recheck as the last tick of its sweep" with scenarios {
+  with_tool(() => {
+    (name, options) = each(
+      (
+        "recheck_wins.csv",
+        "--cloud-cover 0 --min-voltage 540 --max-voltage 700 --grid-step 50 --step 26 "
+          + "--sweep-interval 9s --duration 17s",
+      ),
+      (
+        "recheck_in_a_return.csv",
+        "--cloud-cover 0 --min-voltage 540 --max-voltage 750 --grid-step 70 --step 17 "
+          + "--sweep-interval 6s --duration 18s",
+      ),
+      (
+        "recheck_ties.csv",
+        "--max-power 15000 --cloud-cover 0 --min-voltage 400 --max-voltage 660 --grid-step 80 "
+          + "--step 70 --sweep-interval 8s --duration 15s",
+      ),
+      (
+        "recheck_in_the_dark.csv",
+        "--sunlight 0 --min-voltage 300 --max-voltage 500 --grid-step 100 --step 30 "
+          + "--sweep-interval 5s --duration 11s",
+      ),
+    )
+    expect run_command("series --recheck --tick 1s {options}")
+      == CommandResult { stdout: golden_text(name) }
+  })
+}
+
+// The second sweep's recheck loses, and the third's wins.
+const rechecked_run = "--recheck --sunlight 950 --grid-step 100 --step 53 --tick 3s "
+  + "--sweep-interval 33s --duration 96s"
+
+test "report counts a recheck in every column of its sweep but Visited" with scenarios {
+  with_tool(() => {
+    expect run_command("report {rechecked_run}")
+      == CommandResult { stdout: golden_text("rechecks.txt") }
+  })
+}
+
+test "--recheck applies to every row of size" with scenarios {
+  with_tool(() => {
+    expect run_command("size 12000 16000 25000 {rechecked_run}") == CommandResult {
+      stdout: size_header
+        + "12000,1.73,195.708,73.415,23.33,54.000\n"
+        + "16000,1.30,226.081,23.137,7.35,27.000\n"
+        + "25000,0.83,227.877,0.000,0.00,0.000\n",
+    }
+  })
+}
+
+// The step is the grid's, so the tracker is always on a grid voltage.
+test "--recheck changes nothing where it would visit a grid voltage twice" with scenarios {
+  with_tool(() => {
+    command = "{each("series", "report")} --grid-step 50 --step 50 --tick 1s --sweep-interval 20s "
+      + "--duration 60s"
+    plain = run_command(command)
+    expect plain.exit_code == 0 and run_command("{command} --recheck") == plain
+  })
+}
+
+test "the interval has to be longer than the grid and the recheck, however short the run"
+    with scenarios {
+  with_tool(() => {
+    command = "{each("report", "series", "size 5000")} --tick 1s --duration 5s"
+    expect run_command("{command} --recheck --sweep-interval 27s")
+      == refusal("--sweep-interval has to be longer than a sweep, which takes 27 ticks")
+    expect run_command("{command} --recheck --sweep-interval 28s").exit_code == 0
+    expect run_command("{command} --sweep-interval 27s").exit_code == 0
+  })
+}
+
+test "curve ignores --recheck" with scenarios {
+  with_tool(() => {
+    command = "curve --min-voltage 600 --max-voltage 601 --sweep-interval 200ms"
+    plain = run_command(command)
+    expect plain.exit_code == 0 and run_command("{command} --recheck") == plain
+  })
+}
+
 test "times that don't fit together are refused" with scenarios {
   with_tool(() => {
     expect run_command("series --tick 0s")

@@ -61,6 +61,7 @@ pub data Options {
   step: VoltageStep = 4,         // the tracker's largest move between sweeps
   grid_step: VoltageStep = 20,   // spacing of the voltages that a sweep visits
   sweep_interval: Period = 60s,  // time from the start of one sweep to the next
+  recheck: Bool,                 // end a sweep at the voltage before it, unless on the grid
   tick: Period = 100ms,          // time between the tracker's moves
   duration: Period = 600s,       // length of the run
 
@@ -132,6 +133,7 @@ pub spec fn Options.describes(self, scenario: Scenario) -> Bool {
     and scenario.ratings.max_current == @max_current
     and settings.step == @step
     and settings.grid_step == @grid_step
+    and settings.rechecks == @recheck
     and scenario.tick_length == @tick
     and settings.sweep_interval * @tick.micros() == @sweep_interval.micros()
     and scenario.ticks * @tick.micros() == @duration.micros()
@@ -178,18 +180,18 @@ pub fn Options.limits(self) -> Limits { Limits { low: @min_voltage, high: @max_v
 pub fn Options.scenario(self) -> Scenario {
   claim if succeeds { @describes(result) }
 
-  // A sweep takes a tick for each voltage of its grid, and has to leave one more.
+  // A sweep takes a tick for each voltage of its grid and for a recheck, and has to leave one more.
   spec tick = @tick.micros()
   spec grid_gaps = (@max_voltage - @min_voltage).units / @grid_step.units
   claim succeeds
     == (@duration.micros() % tick == 0
       and @sweep_interval.micros() % tick == 0
-      and @sweep_interval.micros() / tick >= grid_gaps + 2)
+      and @sweep_interval.micros() / tick >= grid_gaps + if @recheck { 3 } else { 2 })
 
   ticks = @whole_ticks(@duration) else fail invalid("--duration isn't a multiple of --tick")
   sweep_interval =
     @whole_ticks(@sweep_interval) else fail invalid("--sweep-interval isn't a multiple of --tick")
-  sweep_ticks = tracker.grid_size(@limits(), @grid_step)
+  sweep_ticks = tracker.longest_sweep(@limits(), @grid_step, @recheck)
   if sweep_interval <= sweep_ticks {
     fail invalid("--sweep-interval has to be longer than a sweep, which takes {sweep_ticks} ticks")
   }
@@ -202,6 +204,7 @@ pub fn Options.scenario(self) -> Scenario {
       step: @step,
       grid_step: @grid_step,
       sweep_interval,
+      rechecks: @recheck,
     },
     tick_length: @tick,
     ticks,
