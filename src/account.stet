@@ -52,6 +52,8 @@ pub spec fn Account.after(self, curve: PowerCurve, ratings: Ratings) -> Account?
 
 // Whether the sample has the powers that the account adds during that tick.
 pub spec fn adds(scenario: Scenario, sky: Sky, tick: Int, sample: Sample) -> Bool {
+  opaque
+
   of(scenario, sky, tick) is some(before)
     and of(scenario, sky, tick + 1) is some(after)
     and after.available == before.available + sample.available.power.units

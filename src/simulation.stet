@@ -150,7 +150,7 @@ pub fn run<E>(scenario: Scenario, looks_past_limits: Bool, record: fn(Sample) fa
   }
 
   claim before deliver(sample, _) {
-    sample.move is :sweep
+    sample.move is :sweep | :recheck
       or (last deliver(previous, _) returned _
         and -settings.step <= sample.voltage - previous.voltage <= settings.step)
   }
@@ -194,7 +194,7 @@ pub fn run<E>(scenario: Scenario, looks_past_limits: Bool, record: fn(Sample) fa
     invariant tracker.settings == settings and tracker.tick == first
     invariant account.of(scenario, sky, first) is some(now) and identical(tracker, now.tracker)
     invariant deliver.calls.size == tracker.tick
-    invariant tracker.move is :sweep
+    invariant tracker.move is :sweep | :recheck
       or (last deliver(previous, _) returned _
         and -settings.step <= tracker.voltage - previous.voltage <= settings.step)
 
@@ -205,7 +205,7 @@ pub fn run<E>(scenario: Scenario, looks_past_limits: Bool, record: fn(Sample) fa
       invariant account.of(scenario, sky, first + at) is some(now)
         and identical(tracker, now.tracker)
       invariant deliver.calls.size == tracker.tick
-      invariant tracker.move is :sweep
+      invariant tracker.move is :sweep | :recheck
         or (last deliver(previous, _) returned _
           and -settings.step <= tracker.voltage - previous.voltage <= settings.step)
 

@@ -89,7 +89,6 @@ pub fn summarize(scenario: Scenario, max_periods: Int) -> Summary {
     invariant is_total_of(scenario, Sky(scenario.weather), summary.total)
     invariant summary.limit_cost.within == summary.total.available
 
-    prove sample.time == scenario.tick_length * summary.total.ticks
     prove account.adds(scenario, Sky(scenario.weather), summary.total.ticks, sample)
     summary.add(sample)
   })
@@ -133,7 +132,7 @@ fn Summary.add_to_period(edit self, sample: Sample) {
 
   edit period = @periods[@periods.size - 1]
   period.meter.add(sample)
-  if sample.move.is_sweeping { period.has_sweep = true }
+  if sample.move is :sweep | :recheck { period.has_sweep = true }
   if sample.local_peak is not none { period.has_local_peak = true }
 }
 

@@ -33,27 +33,27 @@ fn Settings.recheck_of(self, voltage: Voltage) -> Voltage? {
 }
 
 // How the tracker came to its voltage. It only holds if the limits leave no room to move.
-pub table Move | label: Str | is_sweeping: Bool | is_tracking: Bool {
-  sweep        | "sweep"    | true              | false
-  recheck      | "sweep"    | true              | false
-  returning    | "return"   | false             | false
-  up           | "up"       | false             | true
-  down         | "down"     | false             | true
-  hold         | "hold"     | false             | true
+pub table Move | label: Str | is_tracking: Bool {
+  sweep        | "sweep"    | false
+  recheck      | "sweep"    | false
+  returning    | "return"   | false
+  up           | "up"       | true
+  down         | "down"     | true
+  hold         | "hold"     | true
+}
+
+// A recheck is never in the first sweep, and never on the grid.
+pub spec fn Settings.may_recheck(self, tick: Int, voltage: Voltage) -> Bool {
+  @rechecks and tick >= @sweep_interval and not is_on_grid(self, voltage)
 }
 
 // A sweep starts at every interval, and climbs the grid by one voltage a tick. A recheck can only
-// come straight after that, off the grid, and never in the first sweep.
+// come straight after that.
 pub spec fn Settings.is_on_schedule(self, tick: Int, move: Move, voltage: Voltage) -> Bool {
   phase = tick % @sweep_interval
   (move is :sweep) == (phase < @grid_size())
     and if move is :sweep { voltage == @limits.low + @grid_step * phase }
-    and if move is :recheck {
-      @rechecks
-        and tick >= @sweep_interval
-        and phase == @grid_size()
-        and not is_on_grid(self, voltage)
-    }
+    and if move is :recheck { phase == @grid_size() and @may_recheck(tick, voltage) }
 }
 
 // The tracker during one tick. The ticks are numbered from 0.
@@ -75,14 +75,39 @@ pub type Tracker {
   claim if @move is :up { @previous_voltage < @voltage }
   claim if @move is :down { @previous_voltage > @voltage }
   claim if @move is :hold { @settings.limits.low == @settings.limits.high }
-  claim @swept.size == min(@tick % @settings.sweep_interval, @settings.grid_size())
-  claim @swept.size == 0 or is_best_of(@best, @swept)
+  claim (@move is :recheck)
+    == (@recheck_voltage is not none and @tick % @settings.sweep_interval == @settings.grid_size())
+  claim if @move is :recheck { @voltage == @recheck_voltage }
+  claim if @recheck_voltage is some(voltage) {
+    @settings.limits.has(voltage) and @settings.may_recheck(@tick, voltage)
+  }
+  claim @swept.size == min(
+    @tick % @settings.sweep_interval,
+    @settings.grid_size() + if @recheck_voltage is none { 0 } else { 1 },
+  )
+  claim @swept.size == 0 or @settings.is_best_of_sweep(@best, @swept)
   claim if @move is :sweep and @swept.size > 0 { @best.voltage < @voltage }
 
 // Whether it's the point with the most power, where the lowest voltage wins a tie.
 pub spec fn is_best_of(best: OperatingPoint, points: [OperatingPoint]) -> Bool {
   points.has(best) and every point in points {
     point.power < best.power or (point.power == best.power and point.voltage >= best.voltage)
+  }
+}
+
+// A point after the grid's is the recheck, which is the best unless another has more power.
+pub spec fn Settings.is_best_of_sweep(
+  self,
+  best: OperatingPoint,
+  points: [OperatingPoint],
+) -> Bool {
+  if points.size <= @grid_size() { return is_best_of(best, points) }
+  grid = points[..points.size - 1]
+  recheck = points[points.size - 1]
+  if every point in grid { point.power <= recheck.power } {
+    best == recheck
+  } else {
+    is_best_of(best, grid)
   }
 }
 
@@ -106,7 +131,11 @@ pub fn Tracker.new(settings: Settings) -> Tracker {
 
 // The best point of the latest sweep, once `power` has been measured during this tick.
 pub fn Tracker.sweep_best(self, power: Power) -> OperatingPoint {
-  claim is_best_of(result, @swept_with(power))
+  claim @settings.is_best_of_sweep(result, @swept_with(power))
+
+  // However ties are settled, the sweep measured it, and measured no more anywhere else.
+  claim @swept_with(power).has(result)
+  claim every point in @swept_with(power) { point.power <= result.power }
 
   is_best = match @move {
     :sweep => @tick % @settings.sweep_interval == 0 or power > @best.power
@@ -118,21 +147,38 @@ pub fn Tracker.sweep_best(self, power: Power) -> OperatingPoint {
 }
 
 spec fn Tracker.swept_with(self, power: Power) -> [OperatingPoint] {
-  if @move is :sweep { @swept + [OperatingPoint { voltage: @voltage, power }] } else { @swept }
+  if @move is :sweep | :recheck {
+    @swept + [OperatingPoint { voltage: @voltage, power }]
+  } else {
+    @swept
+  }
 }
 
 // Takes the power that was measured during this tick, and chooses the voltage for the next.
 pub fn Tracker.advance(edit self, power: Power) {
   claim @settings == old @settings and @tick == old @tick + 1
   claim @previous_voltage == old @voltage and @previous_power == power
-  claim if @move is not :sweep { -@settings.step <= @voltage - old @voltage <= @settings.step }
+  claim if @move is not :sweep | :recheck {
+    -@settings.step <= @voltage - old @voltage <= @settings.step
+  }
+
   claim @swept
     == if @tick % @settings.sweep_interval == 0 { [] } else { (old self).swept_with(power) }
 
+  // A sweep rechecks the voltage of the tick before it, whenever it may.
+  claim @recheck_voltage
+    == if @tick % @settings.sweep_interval != 0 {
+      old @recheck_voltage
+    } else if @settings.may_recheck(@tick, old @voltage) {
+      old @voltage
+    } else {
+      none
+    }
+
   // After a sweep it returns to the best voltage, a whole step a tick until it lands there.
   spec goal = (old self).sweep_best(power).voltage
-  claim if @move is not :sweep {
-    (@move is :returning) == (old @move is :sweep | :returning and old @voltage != goal)
+  claim if @move is not :sweep | :recheck {
+    (@move is :returning) == (old @move is :sweep | :recheck | :returning and old @voltage != goal)
   }
 
   claim if @move is :returning {
@@ -229,12 +275,14 @@ pub proof fn a_sweep_stays_on_the_grid(settings: Settings, tick: Int, voltage: V
 pub proof fn a_sweep_visits_no_voltage_twice(
   settings: Settings,
   first: Int,
+  first_move: Move,
   second: Int,
+  second_move: Move,
   voltage: Voltage,
 ) {
-  require 0 <= first < second
-  require settings.is_on_schedule(first, :sweep, voltage)
-  require settings.is_on_schedule(second, :sweep, voltage)
+  require 0 <= first < second, first_move is :sweep | :recheck, second_move is :sweep | :recheck
+  require settings.is_on_schedule(first, first_move, voltage)
+  require settings.is_on_schedule(second, second_move, voltage)
 
   claim first / settings.sweep_interval != second / settings.sweep_interval
 }
