@@ -39,3 +39,8 @@ expect_lines 3 size 1 1000000000 --max-current 1000000 --rows 10000 --modules 20
 expect_lines 101 series --max-power 50000 --max-current 8 --rows 1 --modules 400 --cloud-cover 0 \
   --min-voltage 0 --max-voltage 10000 --grid-step 10000 --step 0.1 --duration 10s
 expect_lines 10001 size $(seq 1 10000) --duration 10s
+
+# A recheck after a fine grid in the shortest interval, and rechecks for many ratings at once.
+expect_lines 2 size 100 --recheck --rows 1 --modules 1 --min-voltage 0 --max-voltage 100 \
+  --grid-step 0.2 --step 0.1 --tick 1ms --sweep-interval 503ms --duration 2s
+expect_lines 10001 size $(seq 1 10000) --recheck --sweep-interval 2800ms --duration 10s
