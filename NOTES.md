@@ -4,8 +4,9 @@
 - What should `--recheck` do when the tracker was on a grid voltage just before the sweep? Its ticket
   gives every sweep but the first a recheck, but that one would visit a grid voltage twice, against
   SPEC.md and rule 3. The rule is kept: such a sweep has no recheck, and ends as it does without the
-  option. To recheck there too, rule 3 would have to leave the recheck out, or the grid would have to
-  save that voltage for last.
+  option. That's three of the default run's nine later sweeps, and it gains 14 Wh where rechecking
+  them all would gain 28 Wh. For that, rule 3 would have to leave the recheck out. Or the grid could
+  save that voltage for last, which keeps the rule but changes the grid's order.
 
 ## Rules that must always hold
 1. The tracker never commands a voltage outside the inverter's limits.

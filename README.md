@@ -17,6 +17,7 @@ the tracker sweeps a grid of voltages, steps back to the best one, and then pert
     tmp/main series --sweep-interval 20s --duration 2m > tmp/series.csv
     tmp/main curve --at 80s > tmp/curve.csv
     tmp/main report --max-power 16000 --max-current 30
+    tmp/main report --recheck
     tmp/main size 14000 16000 18000 20000
     tmp/main --help
 
@@ -68,10 +69,35 @@ above them. Each figure is rounded by itself, so the last digits may not add up.
 
 The tracker is on a local peak when it isn't sweeping or returning, and, if the light stayed as it
 is, its own moves would end up circling on a hill whose top is more than 1% below the global peak.
-That top is the local peak.
+That top is the local peak. A tracker that's stranded past open circuit isn't marked until it finds
+power.
 
 **`curve`** prints the field's power and each string's current at one moment, as CSV, for every
 0.1 V within the inverter's limits.
+
+## Ending a sweep where it began
+
+A sweep ends at the top of its grid, and the tracker then walks back, often to about where it was.
+With `--recheck`, each sweep but the first has one more tick after its grid, at the voltage that was
+commanded just before the sweep. If that recheck measures at least as much as every other tick of
+the sweep, it's the best voltage, and there's no return. Otherwise the return starts from there.
+
+**There's no recheck if the tracker was on a grid voltage,** since a sweep visits each of those
+exactly once. That sweep ends as it does without the option.
+
+On the default run, `--recheck` gains 14 Wh, or 0.7% of the harvest. Six of the nine later sweeps
+have a recheck, and the other three begin from a grid voltage.
+
+| Default run | Without | With `--recheck` |
+|-|-:|-:|
+| Harvested | 1925.891 Wh | 1939.849 Wh |
+| Lost in sweeps | 61.072 Wh | 44.771 Wh |
+| Lost on local peaks | 42.339 Wh | 44.654 Wh |
+
+A recheck's move in `series` is `sweep`, and its loss is lost in sweeps. In the report's table of
+sweeps it counts in every column but `Visited`. The sweep interval has to be longer than the grid
+and the recheck together, however short the run. The option applies to every row of `size`, and
+`curve` ignores it.
 
 ## Choosing a size
 
@@ -138,8 +164,9 @@ refused.
 For every tick of any run, whatever the light:
 - The command is within the inverter's limits.
 - Outside a sweep, the command is at most one step from the one before it.
-- A sweep starts at every interval, and visits each grid voltage exactly once and no other voltage,
-  unless the run ends first. No tick is skipped or repeated.
+- A sweep starts at every interval, and visits each grid voltage exactly once, unless the run ends
+  first. Its only other tick can be a recheck, which needs `--recheck`, comes straight after the
+  grid, is off the grid, and is never in the first sweep. No tick is skipped or repeated.
 - The harvest is the most that the ratings allow of the power at the commanded voltage on that
   tick's curve, and it's what the tracker measures. So it's never over the power rating, or the
   voltage times the current rating.
@@ -153,8 +180,11 @@ For every tick of any run, whatever the light:
   on the tracker's settings.
 
 For the tracker, whatever power it measures:
-- A sweep's best voltage is the one where it measured the most power, and the lowest wins a tie. The
-  tracker then returns there, until it arrives or the next sweep starts.
+- With `--recheck`, a sweep after the first has a recheck just if the voltage of the tick before it
+  is off the grid, and the recheck is at that voltage.
+- A sweep's best voltage is one where it measured its most power. A recheck wins a tie, and otherwise
+  the lowest voltage does. The tracker then returns there from the sweep's last voltage, unless it's
+  there already, until it arrives or the next sweep starts.
 - A move up or down is a whole step that way, unless a limit is nearer. After measuring no power,
   it makes no `up` move unless it's at the lower limit.
 - When it isn't sweeping or returning, and circles a voltage from which a step either way loses
@@ -171,15 +201,16 @@ For a run's totals:
 - Before rounding, the harvest, the two kinds of clipping and the three losses add up exactly to the
   available energy, and none is negative.
 - Before rounding, each rating of `size` has the available, harvested and clipped energy of the
-  report for that `--max-power`, whatever other ratings are listed. Its clipped ticks are those with
-  less usable than available power.
+  report for that `--max-power`, whatever other ratings are listed, with `--recheck` or without. Its
+  clipped ticks are those with less usable than available power.
 - Before rounding, the energy lost below the limits, lost above them and left within them adds up
   exactly to the energy at any voltage, and none is negative. What's left is the available energy.
 
 For any options:
 - The scenario that `report`, `series` and `size` run has the value of every option about the field,
   the weather, the ratings, the tracker and the timing. Times that are in range are refused only if
-  they aren't whole ticks, or if the interval isn't longer than a sweep.
+  they aren't whole ticks, or if the interval isn't longer than a sweep's grid, plus a tick with
+  `--recheck`.
 
 The proofs start once the command line has been read, and stop before anything is printed. They take
 each string's solved curve, its interpolation and the rounding to 1 mW as given, and don't show that
@@ -202,6 +233,8 @@ random numbers or a file.
   compared with worked examples, and each other part with the series of the same run. Rows of
   `size` are compared with their reports and series. A script checks the limits, the steps, the
   sweeps, the ratings and the energy on the built program's output, and that a second run prints the
-  same series.
+  same series. Another checks its rechecks.
+- That a recheck's loss is lost in sweeps, and that it counts in the table of sweeps but not in
+  `Visited`.
 
 The options' ranges are checked at run time, and so is the solver's convergence.
