@@ -161,61 +161,67 @@ refused.
 
 ## What's proved
 
+The proofs start once the command line has been read, and stop before anything is printed. They take
+each string's solved curve, its interpolation and the rounding to 1 mW as given, and don't show that
+a run finishes without a panic.
+
 For every tick of any run, whatever the light:
 - The command is within the inverter's limits.
 - Outside a sweep, the command is at most one step from the one before it.
 - A sweep starts at every interval, and visits each grid voltage exactly once, unless the run ends
-  first. Its only other tick can be a recheck, which needs `--recheck`, comes straight after the
-  grid, is off the grid, and is never in the first sweep. No tick is skipped or repeated.
-- The harvest is the most that the ratings allow of the power at the commanded voltage on that
-  tick's curve, and it's what the tracker measures. So it's never over the power rating, or the
-  voltage times the current rating.
-- What's available is that curve's highest power, and what's usable is the most that the inverter
-  would take from it. The difference is clipped: by power just if the usable power equals the power
-  rating, and otherwise by current.
-- A local peak is only marked while the tracker isn't sweeping or returning. It's more than 1% below
-  what's usable, and in what the inverter takes, there's a valley between it and every higher point.
-- In a report, the tick's power at any voltage is the most that its strings give at any multiple of
-  0.1 V from 0 to 10000 V, and the lowest voltage wins a tie. So it doesn't depend on the limits or
-  on the tracker's settings.
+  first. No tick is skipped or repeated.
+- The harvest is the field's power at the commanded voltage, cut down to the power rating and to
+  that voltage times the current rating. It's also what the tracker measures.
+- The available power is the field's highest within the limits, and the usable power is the most
+  that the inverter would take there. The difference is clipped: by power if the usable power equals
+  the power rating, and otherwise by current.
+- In a report, the power at any voltage is the most that the field gives at any multiple of 0.1 V
+  from 0 to 10000 V, and the lowest voltage wins a tie. So it doesn't depend on the limits or on the
+  tracker's settings.
 
-For the tracker, whatever power it measures:
-- With `--recheck`, a sweep after the first has a recheck just if the voltage of the tick before it
-  is off the grid, and the recheck is at that voltage.
-- A sweep's best voltage is one where it measured its most power. A recheck wins a tie, and otherwise
-  the lowest voltage does. The tracker then returns there from the sweep's last voltage, unless it's
-  there already, until it arrives or the next sweep starts.
-- A move up or down is a whole step that way, unless a limit is nearer. After measuring no power,
-  it makes no `up` move unless it's at the lower limit.
-- When it isn't sweeping or returning, and circles a voltage from which a step either way loses
-  power and the next step leads back, it's marked just if the top of that hill is more than 1% below
-  what's usable.
-- While it's still climbing, it's judged in the same way by the best voltage among the moves that it
-  would end up repeating in steady light, however many steps away that is. Each move that's foreseen
-  is the one that the tracker would make, short steps and turns at a limit included. It isn't marked
-  if both ends of its last step have no power.
+For a sweep, whatever power it measures:
+- With `--recheck`, each sweep but the first has one more tick after its grid, at the voltage
+  commanded just before the sweep, unless that's a grid voltage. No sweep has any other extra tick.
+- A sweep's best voltage is one where it measured its most power. A recheck wins a tie, and
+  otherwise the lowest voltage does.
+- The tracker then steps back to that voltage, until it's there or the next sweep starts.
 
-For a run's totals:
+For local peaks, which are judged on what the inverter takes:
+- A marked peak is more than 1% below the usable power, and a valley parts it from every higher
+  point. Nothing is marked during a sweep or a return, or if both ends of the tracker's last step
+  have no power.
+- Otherwise the tracker's moves are foreseen in steady light until they repeat, however long that
+  takes. It's marked if the best of the repeating voltages has some power, and the top of that hill
+  is more than 1% below the usable power. If not, it isn't marked.
+- A tracker that's already circling one voltage is judged by that voltage's hill, whichever way it
+  has just stepped.
+
+For the rule that chooses a move up or down:
+- It takes a whole step, unless a limit is nearer.
+- With no power, it goes up only from the lower limit.
+- In steady light, it chooses the moves that are foreseen above, short steps and turns at a limit
+  included.
+
+That the running tracker gives this rule its latest power, and then obeys it, is only tested.
+
+For a run's totals, before rounding:
 - The harvested energy never exceeds the available energy.
-- Each tick is counted once, and no loss is counted both in a sweep and on a local peak.
-- Before rounding, the harvest, the two kinds of clipping and the three losses add up exactly to the
-  available energy, and none is negative.
-- Before rounding, each rating of `size` has the available, harvested and clipped energy of the
-  report for that `--max-power`, whatever other ratings are listed, with `--recheck` or without. Its
-  clipped ticks are those with less usable than available power.
-- Before rounding, the energy lost below the limits, lost above them and left within them adds up
-  exactly to the energy at any voltage, and none is negative. What's left is the available energy.
+- The harvest, the two kinds of clipping and the three losses add up exactly to the available
+  energy, and none is negative. Each tick is counted once. Whether a loss is put down to a sweep or
+  to a local peak is only tested.
+- Each row of `size` has the available, harvested and clipped energy of the report for that
+  `--max-power`, whatever other ratings are listed, with `--recheck` or without. Its clipped ticks
+  are those with less usable than available power.
+- The energy lost below the limits, lost above them and left within them adds up exactly to the
+  energy at any voltage, and none is negative. What's left is the available energy.
 
-For any options:
-- The scenario that `report`, `series` and `size` run has the value of every option about the field,
-  the weather, the ratings, the tracker and the timing. Times that are in range are refused only if
-  they aren't whole ticks, or if the interval isn't longer than a sweep's grid, plus a tick with
-  `--recheck`.
+For the options:
+- `report`, `series` and `size` pass every option about the field, the weather, the ratings, the
+  tracker and the timing to the simulation unchanged.
+- Times that are in range are refused only if they aren't whole ticks, or if the sweep interval
+  isn't longer than the grid, plus a tick with `--recheck`.
 
-The proofs start once the command line has been read, and stop before anything is printed. They take
-each string's solved curve, its interpolation and the rounding to 1 mW as given, and don't show that
-a run finishes without a panic. The compiler also checks that no command's work reads the clock,
-random numbers or a file.
+The compiler also checks that no command's work reads the clock, random numbers or a file.
 
 ## What's only tested
 
@@ -234,7 +240,7 @@ random numbers or a file.
   `size` are compared with their reports and series. A script checks the limits, the steps, the
   sweeps, the ratings and the energy on the built program's output, and that a second run prints the
   same series. Another checks its rechecks.
-- That a recheck's loss is lost in sweeps, and that it counts in the table of sweeps but not in
-  `Visited`.
+- That each loss is under the right heading, with a recheck's lost in sweeps, and that a recheck
+  counts in the table of sweeps but not in `Visited`.
 
 The options' ranges are checked at run time, and so is the solver's convergence.
