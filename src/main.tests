@@ -67,6 +67,27 @@ test "report ends with the cost of the limits" with scenarios {
   })
 }
 
+// In the second run, two returns land on their interval's last tick, and the third is cut short.
+test "report says which sweeps left no time to track, and if the tracker never got to"
+    with scenarios {
+  with_tool(() => {
+    (name, options) = each(
+      ("never_tracked.txt", "--tick 2s --duration 120s"),
+      (
+        "no_tick_to_spare.txt",
+        "--cloud-cover 0 --min-voltage 500 --max-voltage 700 --grid-step 100 --step 40 "
+          + "--tick 1s --sweep-interval 6s --duration 17s",
+      ),
+      (
+        "one_long_return.txt",
+        "--seed 5 --grid-step 100 --step 20 --tick 2s --sweep-interval 30s --duration 120s",
+      ),
+    )
+    expect run_command("report --sunlight 950 {options}")
+      == CommandResult { stdout: golden_text(name) }
+  })
+}
+
 test "report counts the stretches that are too short to list" with scenarios {
   with_tool(() => {
     expect run_command("report {stuck_run} --min-stretch 15s").stdout
@@ -77,7 +98,7 @@ test "report counts the stretches that are too short to list" with scenarios {
 test "report gives no percentages of nothing" with scenarios {
   with_tool(() => {
     text = run_command("report --sunlight 0 --duration 100ms").stdout
-    expect text.contains("The tracker never sat on a local peak.")
+    expect text.contains("The tracker never got to track, so this run can't show a local peak.")
     expect text.contains("Harvested               0.000 Wh\n")
   })
 }

@@ -7,7 +7,7 @@ Sweeps, each with its return to the best voltage
 From s  For s  Visited  Best V  Best W  Lost Wh
      0      2      2/3   500.0  4494.5    1.872
 
-The tracker never sat on a local peak.
+The tracker never got to track, so this run can't show a local peak.
 
 Energy over 2 s
 Available               3.745 Wh  100.00%

@@ -38,6 +38,8 @@ From s  For s  Visited  Best V   Best W  Lost Wh
      0     24      6/6   650.0  18911.5   41.457
     33     33      6/6   350.0   9181.3   17.069
     66     21      6/6   385.0  12103.5   19.612
+Sweeps that left no time to track: 1 of 3
+Try a longer --sweep-interval, a shorter --tick or a larger --step.
 
 The tracker never sat on a local peak.
 

@@ -11,7 +11,7 @@ Sweeps, each with its return to the best voltage
 From s  For s  Visited  Best V  Best W  Lost Wh
      0      6      3/3   250.0     0.0    0.000
 
-The tracker never sat on a local peak.
+The tracker never got to track, so this run can't show a local peak.
 
 Energy over 6 s
 Available               0.000 Wh
