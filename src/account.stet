@@ -13,6 +13,7 @@ pub spec data Account {
   harvested: Int,
   clipped: Int,
   clipped_ticks: Int,
+  tracked_ticks: Int,
 }
 
 // The account of a run's first ticks, or none if they can't be run.
@@ -26,6 +27,7 @@ pub spec fn of(scenario: Scenario, sky: Sky, ticks: Int) -> Account? {
       harvested: 0,
       clipped: 0,
       clipped_ticks: 0,
+      tracked_ticks: 0,
     }
   }
 
@@ -47,10 +49,11 @@ pub spec fn Account.after(self, curve: PowerCurve, ratings: Ratings) -> Account?
     harvested: @harvested + harvested.units,
     clipped: @clipped + available - usable,
     clipped_ticks: @clipped_ticks + if usable < available { 1 } else { 0 },
+    tracked_ticks: @tracked_ticks + if @tracker.move is :up | :down | :hold { 1 } else { 0 },
   }
 }
 
-// Whether the sample has the powers that the account adds during that tick.
+// Whether the sample has the powers and the tracking that the account adds during that tick.
 pub spec fn adds(scenario: Scenario, sky: Sky, tick: Int, sample: Sample) -> Bool {
   opaque
 
@@ -60,4 +63,5 @@ pub spec fn adds(scenario: Scenario, sky: Sky, tick: Int, sample: Sample) -> Boo
     and after.harvested == before.harvested + sample.harvested.units
     and after.clipped
       == before.clipped + sample.clipped.by_power.units + sample.clipped.by_current.units
+    and after.tracked_ticks == before.tracked_ticks + if sample.move.is_tracking { 1 } else { 0 }
 }

@@ -7,6 +7,7 @@ pub type Energy = i128
 
 pub type Meter {
   pub readonly ticks: Int = 0,
+  pub readonly tracked_ticks: Size = 0,  // those outside the sweeps and their returns
   pub readonly available: Energy = 0,
   pub readonly harvested: Energy = 0,
   pub readonly clipped_by_power: Energy = 0,
@@ -19,12 +20,14 @@ pub fn Meter.new() -> Meter { Meter {} }
 
 pub fn Meter.add(edit self, sample: Sample) {
   claim @ticks == old @ticks + 1
+  claim @tracked_ticks == old @tracked_ticks + if sample.move.is_tracking { 1 } else { 0 }
   claim @available == old @available + sample.available.power.units
   claim @harvested == old @harvested + sample.harvested.units
   claim @clipped_by_power == old @clipped_by_power + sample.clipped.by_power.units
   claim @clipped_by_current == old @clipped_by_current + sample.clipped.by_current.units
 
   @ticks += 1
+  if sample.move.is_tracking { @tracked_ticks += 1 }
   @available += sample.available.power.units
   @harvested += sample.harvested.units
   @clipped_by_power += sample.clipped.by_power.units

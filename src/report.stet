@@ -1,14 +1,24 @@
 // A run's summary, as text for a person to read.
 import unicode
+import ./account
 import ./meter { Energy, Meter, percent, watt_hours }
 import ./simulation { Scenario }
+import ./sky { Sky }
 import ./summary { Period, Summary, summarize }
 import ./units { seconds }
 
 const timeline_lines = 40
 const bar_width = 30
 
-data Report { scenario: Scenario, summary: Summary }
+const never_stuck = "The tracker never sat on a local peak.\n"
+
+type Report { scenario: Scenario, summary: Summary }
+  claim @summary.total.tracked_ticks == tracked_ticks(@scenario)
+
+// How many of the run's ticks have the move `up`, `down` or `hold`.
+spec fn tracked_ticks(scenario: Scenario) -> Int? {
+  account.of(scenario, Sky(scenario.weather), scenario.ticks)?.tracked_ticks
+}
 
 // Runs the scenario. Stretches that are shorter than `min_stretch` are counted but not listed.
 pub fn text(scenario: Scenario, min_stretch: Duration) -> Text {
@@ -80,7 +90,10 @@ fn Report.sweeps(self) -> Text {
 }
 
 fn Report.stretches(self, min_stretch: Duration) -> Text {
-  if @summary.stretches.is_empty() { return "The tracker never sat on a local peak.\n" }
+  // A tracker is only cleared by a run in which it could have got stuck.
+  claim (result == never_stuck) == (@summary.stretches.is_empty() and tracked_ticks(@scenario) != 0)
+
+  if @summary.stretches.is_empty() { return never_stuck }
 
   listed = @summary.stretches.filter(stretch => @length(stretch.meter) >= min_stretch)
   var rows: List<List<Text>> = [

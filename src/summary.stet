@@ -61,12 +61,13 @@ pub fn Summary.losses(self) -> Losses {
   Losses { in_sweeps, on_local_peaks, other: @total.lost() - in_sweeps - on_local_peaks }
 }
 
-// Whether the meter has the energy of the plain account, for as many ticks as it has counted.
+// Whether the meter has the figures of the plain account, for as many ticks as it has counted.
 spec fn is_total_of(scenario: Scenario, sky: Sky, meter: Meter) -> Bool {
   account.of(scenario, sky, meter.ticks) is some(plain)
     and meter.available == plain.available
     and meter.harvested == plain.harvested
     and meter.clipped_by_power + meter.clipped_by_current == plain.clipped
+    and meter.tracked_ticks == plain.tracked_ticks
 }
 
 // Runs the scenario, and divides it into at most `max_periods` periods.
@@ -98,6 +99,8 @@ pub fn summarize(scenario: Scenario, max_periods: Int) -> Summary {
 
 fn Summary.add(edit self, sample: Sample) {
   claim @total.ticks == old @total.ticks + 1
+  claim @total.tracked_ticks
+    == old @total.tracked_ticks + if sample.move.is_tracking { 1 } else { 0 }
   claim @total.available == old @total.available + sample.available.power.units
   claim @total.harvested == old @total.harvested + sample.harvested.units
   claim @total.clipped_by_power == old @total.clipped_by_power + sample.clipped.by_power.units
