@@ -31,6 +31,8 @@
 12. Each row of `size` agrees with the report for that `--max-power`, whatever other ratings are
     listed, with `--recheck` or without.
 13. A sweep's best voltage is always one at which that sweep measured its most power.
+14. A report says that the tracker never sat on a local peak only if it tracked for at least one
+    tick.
 
 ## Other rules
 - Cells are at 25 °C, and have no reverse breakdown. The sun doesn't move, and rows don't shade each

@@ -55,6 +55,18 @@ length. A tick's power at any voltage is the most that the field gives at one mu
 available power is lost below the limits if its voltage is under the lower limit, and otherwise
 above them. Each figure is rounded by itself, so the last digits may not add up.
 
+The tracker only tracks between the end of a return and the next sweep. If a sweep and its return
+fill the whole interval, so that its `For s` equals the interval, two lines under the table of sweeps
+say so. A sweep that the run's end cuts shorter than that doesn't count. For `report --tick 1s`:
+
+    Sweeps that left no time to track: 8 of 10
+    Try a longer --sweep-interval, a shorter --tick or a larger --step.
+
+If no tick's move is `up`, `down` or `hold`, as with `--tick 2s`, then in place of "The tracker never
+sat on a local peak" the report says:
+
+    The tracker never got to track, so this run can't show a local peak.
+
 **`series`** prints every tick as CSV:
 
 | Column | Meaning |
@@ -215,6 +227,10 @@ For a run's totals, before rounding:
 - The energy lost below the limits, lost above them and left within them adds up exactly to the
   energy at any voltage, and none is negative. What's left is the available energy.
 
+For a report:
+- It says that the tracker never sat on a local peak just if it found no stretch on one, and at least
+  one tick's move was `up`, `down` or `hold`. Finding the stretches is only tested.
+
 For the options:
 - `report`, `series` and `size` pass every option about the field, the weather, the ratings, the
   tracker and the timing to the simulation unchanged.
@@ -240,6 +256,8 @@ The compiler also checks that no command's work reads the clock, random numbers 
   `size` are compared with their reports and series. A script checks the limits, the steps, the
   sweeps, the ratings and the energy on the built program's output, and that a second run prints the
   same series. Another checks its rechecks.
+- The count of sweeps that left no time to track, and the line for a tracker that never got to.
+  Both are compared with the ticks of generated runs.
 - That each loss is under the right heading, with a recheck's lost in sweeps, and that a recheck
   counts in the table of sweeps but not in `Visited`.
 

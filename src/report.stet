@@ -86,12 +86,23 @@ fn Report.sweeps(self) -> Text {
     ])
   }
 
-  "Sweeps, each with its return to the best voltage\n" + number_table(rows)
+  var text = "Sweeps, each with its return to the best voltage\n" + number_table(rows)
+  filled = @summary.sweeps.count(sweep => sweep.meter.ticks == @scenario.tracker.sweep_interval)
+  if filled > 0 {
+    text += "Sweeps that left no time to track: {filled} of {@summary.sweeps.size}\n"
+      + "Try a longer --sweep-interval, a shorter --tick or a larger --step.\n"
+  }
+
+  text
 }
 
 fn Report.stretches(self, min_stretch: Duration) -> Text {
   // A tracker is only cleared by a run in which it could have got stuck.
   claim (result == never_stuck) == (@summary.stretches.is_empty() and tracked_ticks(@scenario) != 0)
+
+  if @summary.total.tracked_ticks == 0 {
+    return "The tracker never got to track, so this run can't show a local peak.\n"
+  }
 
   if @summary.stretches.is_empty() { return never_stuck }
 
