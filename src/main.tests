@@ -558,13 +558,48 @@ test "--recheck applies to every row of size" with scenarios {
   })
 }
 
-// The step is the grid's, so the tracker is always on a grid voltage.
-test "--recheck changes nothing where it would visit a grid voltage twice" with scenarios {
+test "series shows a sweep that begins from a grid voltage saving that one for last"
+    with scenarios {
   with_tool(() => {
-    command = "{each("series", "report")} --grid-step 50 --step 50 --tick 1s --sweep-interval 20s "
-      + "--duration 60s"
-    plain = run_command(command)
-    expect plain.exit_code == 0 and run_command("{command} --recheck") == plain
+    (name, options) = each(
+      (
+        "saved_wins.csv",
+        "--cloud-cover 0 --min-voltage 510 --max-voltage 710 --grid-step 50 --step 50 "
+          + "--sweep-interval 9s --duration 16s",
+      ),
+      (
+        "saved_in_a_return.csv",
+        "--cloud-cover 0 --min-voltage 560 --max-voltage 740 --grid-step 60 --step 30 "
+          + "--sweep-interval 6s --duration 13s",
+      ),
+      (
+        "saved_in_the_dark.csv",
+        "--sunlight 0 --min-voltage 300 --max-voltage 600 --grid-step 100 --step 50 "
+          + "--sweep-interval 6s --duration 12s",
+      ),
+    )
+    expect run_command("series --recheck --tick 1s {options}")
+      == CommandResult { stdout: golden_text(name) }
+  })
+}
+
+// The run ends just before the third sweep's saved voltage.
+test "report counts a saved voltage in Visited once it has been visited" with scenarios {
+  with_tool(() => {
+    expect run_command(
+      "report --recheck --sunlight 950 --cloud-cover 0 --min-voltage 510 --max-voltage 710 "
+        + "--grid-step 50 --step 50 --tick 1s --sweep-interval 9s --duration 22s"
+    ) == CommandResult { stdout: golden_text("saved_for_last.txt") }
+  })
+}
+
+test "every row of size saves a grid voltage for last" with scenarios {
+  with_tool(() => {
+    expect run_command("size 15000 25000 --recheck --step 10 --duration 70s") == CommandResult {
+      stdout: size_header
+        + "15000,1.38,197.954,38.625,15.94,34.200\n"
+        + "25000,0.83,232.318,0.000,0.00,0.000\n",
+    }
   })
 }
 

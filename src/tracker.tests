@@ -123,11 +123,11 @@ test "a sweep that interrupts a return rechecks where that had got to" {
   expect commands([history[6], history[12], history[13]]) == "return 46.0, sweep 46.0, return 44.0"
 }
 
-test "a sweep that begins from a grid voltage has no recheck, which would visit that twice" {
+test "a sweep that begins from a grid voltage saves that one for last" {
   history = follow(rechecking, 47, (_, voltage) => hill(voltage, 38, 500))
   expect commands(history[39..])
-    == "up 40.0, sweep 10.0, sweep 20.0, sweep 30.0, sweep 40.0, sweep 50.0, "
-      + "return 48.0, return 46.0"
+    == "up 40.0, sweep 10.0, sweep 20.0, sweep 30.0, sweep 50.0, sweep 40.0, "
+      + "up 42.0, down 40.0"
 }
 
 type Tenths = Int where 1 <= it <= 60
