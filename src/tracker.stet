@@ -78,6 +78,9 @@ pub type Tracker {
   claim (@move is :recheck)
     == (@recheck_voltage is not none and @tick % @settings.sweep_interval == @settings.grid_size())
   claim if @move is :recheck { @voltage == @recheck_voltage }
+
+  // With rechecks, every sweep but the first has one, wherever the tracker was.
+  claim (@recheck_voltage is not none) == (@settings.rechecks and @tick >= @settings.sweep_interval)
   claim if @recheck_voltage is some(voltage) {
     @settings.limits.has(voltage) and @settings.may_recheck(@tick, voltage)
   }

@@ -193,14 +193,19 @@ test "with rechecks, each sweep and its return keep the rules whatever is measur
   history = follow(chosen, measured.size, (tick, _) => measured[tick])
   for start in 0..history.size by interval {
     cycle = history[start..start + interval]
-    var visits = copy grid
-    if start > 0 { visits.push_unique(history[start - 1].voltage) }
+    visits = if start == 0 {
+      grid
+    } else {
+      before = history[start - 1].voltage
+      grid.filter(voltage => voltage != before) + [before]
+    }
+
     expect cycle.filter(tracker => tracker.move.label == "sweep").map(tracker => tracker.voltage)
       == visits
 
     powers = measured[start..start + visits.size]
-    best = if visits.size > grid.size and powers.last() == powers.max() {
-      visits[grid.size]
+    best = if start > 0 and powers.last() == powers.max() {
+      visits[visits.size - 1]
     } else {
       visits[powers.find_where(power => power == powers.max()) else panic("a sweep has a tick")]
     }
