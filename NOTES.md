@@ -1,12 +1,7 @@
 # Notes
 
 ## Open questions about the spec
-- What should `--recheck` do when the tracker was on a grid voltage just before the sweep? Its ticket
-  gives every sweep but the first a recheck, but that one would visit a grid voltage twice, against
-  SPEC.md and rule 3. The rule is kept: such a sweep has no recheck, and ends as it does without the
-  option. That's three of the default run's nine later sweeps, and it gains 14 Wh where rechecking
-  them all would gain 28 Wh. For that, rule 3 would have to leave the recheck out. Or the grid could
-  save that voltage for last, which keeps the rule but changes the grid's order.
+None.
 
 ## Rules that must always hold
 1. The tracker never commands a voltage outside the inverter's limits.
@@ -61,13 +56,15 @@
   is rounded by itself.
 - The first sweep starts at time 0. A sweep visits one voltage a tick, upward from the lower limit,
   so it only visits the upper limit if that's on the grid. The lowest voltage wins a tie.
-- With `--recheck`, every sweep but the first has one more tick after its grid, at the voltage
-  commanded just before it began, even during a return, unless that's a grid voltage. The recheck
-  wins a tie with any other tick of its sweep. It's part of the sweep in all but `Visited`.
+- With `--recheck`, every sweep but the first ends with a recheck, at the voltage commanded just
+  before it began, even during a return. If that's a grid voltage, the sweep saves it for last, has
+  no extra tick, and counts it in `Visited` once it's been visited. Otherwise it's one more tick
+  after the grid, which is part of the sweep in all but `Visited`. A recheck wins a tie with any
+  other tick of its sweep.
 - After a sweep, the tracker returns from its last voltage to its best, one step a tick.
-- The sweep interval has to be longer than a sweep. With `--recheck` that counts the recheck, even
-  if the run never has one. The next sweep interrupts a return that isn't finished, and the end of
-  the run cuts either short.
+- The sweep interval has to be longer than a sweep. With `--recheck` that counts an extra tick, even
+  if no sweep takes one. The next sweep interrupts a return that isn't finished, and the end of the
+  run cuts either short.
 - The duration and the sweep interval have to be whole numbers of ticks.
 - The tracker takes a shorter step to land on a limit or on the sweep's best voltage. It turns back
   at a limit, and otherwise goes down while it measures no power. It also turns back if a step

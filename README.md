@@ -90,26 +90,29 @@ power.
 ## Ending a sweep where it began
 
 A sweep ends at the top of its grid, and the tracker then walks back, often to about where it was.
-With `--recheck`, each sweep but the first has one more tick after its grid, at the voltage that was
-commanded just before the sweep. If that recheck measures at least as much as every other tick of
-the sweep, it's the best voltage, and there's no return. Otherwise the return starts from there.
+With `--recheck`, each sweep but the first ends with a recheck of the voltage that was commanded just
+before the sweep. If that measures at least as much as every other tick of the sweep, it's the best
+voltage, and there's no return. Otherwise the return starts from there.
 
-**There's no recheck if the tracker was on a grid voltage,** since a sweep visits each of those
-exactly once. That sweep ends as it does without the option.
+A sweep still visits each grid voltage exactly once:
+- **If the tracker was on a grid voltage,** the sweep saves that one for last. It visits the others
+  upward, and then the saved one, which is its recheck. There's no extra tick.
+- **Otherwise** the recheck is one more tick after the grid.
 
-On the default run, `--recheck` gains 14 Wh, or 0.7% of the harvest. Six of the nine later sweeps
-have a recheck, and the other three begin from a grid voltage.
+On the default run, `--recheck` gains 27 Wh, or 1.4% of the harvest. Two of the nine later sweeps
+save a grid voltage. With `--step 10` they all do, and the harvest goes from 1955.430 Wh to
+1964.982 Wh.
 
 | Default run | Without | With `--recheck` |
 |-|-:|-:|
-| Harvested | 1925.891 Wh | 1939.849 Wh |
-| Lost in sweeps | 61.072 Wh | 44.771 Wh |
-| Lost on local peaks | 42.339 Wh | 44.654 Wh |
+| Harvested | 1925.891 Wh | 1952.829 Wh |
+| Lost in sweeps | 61.072 Wh | 31.047 Wh |
+| Lost on local peaks | 42.339 Wh | 45.837 Wh |
 
 A recheck's move in `series` is `sweep`, and its loss is lost in sweeps. In the report's table of
-sweeps it counts in every column but `Visited`. The sweep interval has to be longer than the grid
-and the recheck together, however short the run. The option applies to every row of `size`, and
-`curve` ignores it.
+sweeps it counts in every column, but in `Visited` only if it's at a grid voltage. The sweep
+interval has to be longer than the grid and one more tick, however short the run. The option applies
+to every row of `size`, and `curve` ignores it.
 
 ## Choosing a size
 
@@ -192,8 +195,8 @@ For every tick of any run, whatever the light:
   tracker's settings.
 
 For a sweep, whatever power it measures:
-- With `--recheck`, each sweep but the first has one more tick after its grid, at the voltage
-  commanded just before the sweep, unless that's a grid voltage. No sweep has any other extra tick.
+- With `--recheck`, each sweep but the first ends at the voltage commanded just before the sweep,
+  after visiting the grid's other voltages upward. No sweep has any other tick.
 - A sweep's best voltage is one where it measured its most power. A recheck wins a tie, and
   otherwise the lowest voltage does.
 - The tracker then steps back to that voltage, until it's there or the next sweep starts.
@@ -259,6 +262,6 @@ The compiler also checks that no command's work reads the clock, random numbers 
 - The count of sweeps that left no time to track, and the line for a tracker that never got to.
   Both are compared with the ticks of generated runs.
 - That each loss is under the right heading, with a recheck's lost in sweeps, and that a recheck
-  counts in the table of sweeps but not in `Visited`.
+  counts in the table of sweeps, but in `Visited` only if it's at a grid voltage.
 
 The options' ranges are checked at run time, and so is the solver's convergence.

@@ -61,7 +61,7 @@ pub data Options {
   step: VoltageStep = 4,         // the tracker's largest move between sweeps
   grid_step: VoltageStep = 20,   // spacing of the voltages that a sweep visits
   sweep_interval: Period = 60s,  // time from the start of one sweep to the next
-  recheck: Bool,                 // end a sweep at the voltage before it, unless on the grid
+  recheck: Bool,                 // end a sweep at the voltage before it, saved for last if on grid
   tick: Period = 100ms,          // time between the tracker's moves
   duration: Period = 600s,       // length of the run
 

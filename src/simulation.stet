@@ -32,6 +32,7 @@ pub type Sample {
   pub readonly local_peak: OperatingPoint?,  // the one that the tracker is sitting on
   pub readonly sweep_best: OperatingPoint,   // the best that the latest sweep has measured so far
   pub readonly unlimited: OperatingPoint?,   // the peak at any voltage, if the run looked for it
+  recheck: ProofOnly<Voltage?>,              // the latest sweep's, if it has one
 }
   claim @harvested <= @usable.power
   claim @usable.power + @clipped.by_power + @clipped.by_current == @available.power
@@ -52,6 +53,7 @@ pub fn Sample.new(
   proved require if unlimited is some(peak) { curve.global_peak().power <= peak.power }
   claim result.time == time and result.unlimited == unlimited
   claim result.move == tracker.move and result.voltage == tracker.voltage
+  claim result.recheck == tracker.recheck_voltage
   claim result.harvested == ratings.intake(tracker.voltage, curve.power_at(tracker.voltage))
   claim curve.is_highest(result.available, curve.limits)
   claim result.sweep_best == tracker.sweep_best(result.harvested)
@@ -87,7 +89,13 @@ pub fn Sample.new(
     },
     sweep_best: tracker.sweep_best(harvested),
     unlimited,
+    recheck: proof_only(tracker.recheck_voltage),
   }
+}
+
+// The recheck of the tick after this one. A sweep rechecks the voltage of the tick before it.
+spec fn Sample.next_recheck(self, settings: Settings, next_tick: Int) -> Voltage? {
+  if settings.rechecks and next_tick % settings.sweep_interval == 0 { @voltage } else { @recheck }
 }
 
 // What the field offers during one tick, which doesn't depend on the tracker.
@@ -146,7 +154,16 @@ pub fn run<E>(scenario: Scenario, looks_past_limits: Bool, record: fn(Sample) fa
   }
 
   claim before deliver(sample, _) {
-    settings.is_on_schedule(deliver.calls.size, sample.move, sample.voltage)
+    settings.is_on_schedule(deliver.calls.size, sample.recheck, sample.move, sample.voltage)
+  }
+
+  claim before deliver(sample, _) {
+    if deliver.calls.size == 0 {
+      sample.recheck is none
+    } else {
+      last deliver(previous, _) returned _
+        and sample.recheck == previous.next_recheck(settings, deliver.calls.size)
+    }
   }
 
   claim before deliver(sample, _) {
@@ -197,6 +214,9 @@ pub fn run<E>(scenario: Scenario, looks_past_limits: Bool, record: fn(Sample) fa
     invariant tracker.move is :sweep | :recheck
       or (last deliver(previous, _) returned _
         and -settings.step <= tracker.voltage - previous.voltage <= settings.step)
+    invariant tracker.tick == 0
+      or (last deliver(previous, _) returned _
+        and tracker.recheck_voltage == previous.next_recheck(settings, tracker.tick))
 
     count = min(batch_size, scenario.ticks - first)
     batch = parallel.filled_by(count, at => scenario.conditions(sky, first + at, looks_past_limits))
@@ -208,6 +228,9 @@ pub fn run<E>(scenario: Scenario, looks_past_limits: Bool, record: fn(Sample) fa
       invariant tracker.move is :sweep | :recheck
         or (last deliver(previous, _) returned _
           and -settings.step <= tracker.voltage - previous.voltage <= settings.step)
+      invariant tracker.tick == 0
+        or (last deliver(previous, _) returned _
+          and tracker.recheck_voltage == previous.next_recheck(settings, tracker.tick))
 
       sample = Sample(
         conditions.time, conditions.mean_light, tracker, conditions.curve, conditions.unlimited,

@@ -5,6 +5,7 @@ import ./meter { Energy, LimitCost, Meter }
 import ./power_curve { OperatingPoint }
 import ./simulation { Sample, Scenario }
 import ./sky { Sky }
+import ./tracker { Settings }
 import ./units { Watts }
 
 // A sweep, and the return to its best voltage. The end of the run may cut either short.
@@ -27,7 +28,7 @@ pub type Summary {
   pub readonly stretches: List<Stretch> = [],
   pub readonly periods: List<Period> = [],
   pub readonly limit_cost: LimitCost,
-  sweep_interval: Int,
+  settings: Settings,
   period_ticks: Int,
   was_on_local_peak: Bool = false,
 }
@@ -81,7 +82,7 @@ pub fn summarize(scenario: Scenario, max_periods: Int) -> Summary {
 
   var summary = Summary {
     limit_cost: LimitCost(scenario.tracker.limits),
-    sweep_interval: scenario.tracker.sweep_interval,
+    settings: scenario.tracker,
     period_ticks: scenario.ticks.ceil_div(max_periods),
   }
 
@@ -142,14 +143,14 @@ fn Summary.add_to_period(edit self, sample: Sample) {
 fn Summary.add_to_sweep(edit self, sample: Sample) {
   claim @sweeps[@sweeps.size - 1].best == sample.sweep_best
 
-  if @total.ticks % @sweep_interval == 0 {
+  if @total.ticks % @settings.sweep_interval == 0 {
     @sweeps.push(Sweep { start: sample.time, visited: 0, best: sample.sweep_best, meter: Meter() })
   }
 
   edit sweep = @sweeps[@sweeps.size - 1]
   sweep.meter.add(sample)
   sweep.best = sample.sweep_best
-  if sample.move is :sweep { sweep.visited += 1 }
+  if sample.move is :sweep | :recheck and @settings.grid_has(sample.voltage) { sweep.visited += 1 }
 }
 
 fn Summary.add_to_stretch(edit self, sample: Sample, peak: OperatingPoint) {

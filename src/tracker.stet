@@ -1,6 +1,7 @@
 // The maximum power point tracker. At every interval it sweeps a grid of voltages, returns to the
 // best of them, and then climbs from there by perturbing the voltage and observing the power.
-// A sweep may end with a recheck of the voltage that the tracker had just before it.
+// A sweep may end with a recheck of the voltage that the tracker had just before it. If that's
+// on the grid, the sweep saves it for last.
 // All that it knows of the field is the power at the voltage that it commanded.
 import ./power_curve { Leg, OperatingPoint, PowerCurve }
 import ./units { Limits, Power, Voltage, VoltageStep, Volts }
@@ -26,10 +27,29 @@ pub data Settings {
 
 pub fn Settings.grid_size(self) -> Int { grid_size(@limits, @grid_step) }
 
-// The recheck of a sweep that takes the tracker away from `voltage`. There's none at a grid
-// voltage, since a sweep visits each of those exactly once.
+pub fn Settings.grid_has(self, voltage: Voltage) -> Bool {
+  claim result == is_on_grid(self, voltage)
+
+  @limits.has(voltage) and (voltage - @limits.low).units % @grid_step.units == 0
+}
+
+// The recheck of a sweep that takes the tracker away from `voltage`.
 fn Settings.recheck_of(self, voltage: Voltage) -> Voltage? {
-  if @rechecks and (voltage - @limits.low).units % @grid_step.units != 0 { voltage } else { none }
+  if @rechecks { voltage } else { none }
+}
+
+// A sweep's visit to the grid, `phase` ticks after it began.
+fn Settings.grid_command(self, phase: Int, recheck: Voltage?) -> (Move, Voltage) {
+  voltage = @limits.low + @grid_step * phase
+  if recheck is some(saved) and saved <= voltage and @grid_has(saved) {
+    return if phase == @grid_size() - 1 {
+      (:recheck, saved)
+    } else {
+      (:sweep, voltage + @grid_step)
+    }
+  }
+
+  (:sweep, voltage)
 }
 
 // How the tracker came to its voltage. It only holds if the limits leave no room to move.
@@ -42,18 +62,29 @@ pub table Move | label: Str | is_tracking: Bool {
   hold         | "hold"     | true
 }
 
-// A recheck is never in the first sweep, and never on the grid.
-pub spec fn Settings.may_recheck(self, tick: Int, voltage: Voltage) -> Bool {
-  @rechecks and tick >= @sweep_interval and not is_on_grid(self, voltage)
+// How many voltages a sweep visits before its recheck: the whole grid, but for one that it saves.
+pub spec fn Settings.upward_size(self, recheck: Voltage?) -> Int {
+  @grid_size() - if recheck is some(saved) and is_on_grid(self, saved) { 1 } else { 0 }
 }
 
-// A sweep starts at every interval, and climbs the grid by one voltage a tick. A recheck can only
-// come straight after that.
-pub spec fn Settings.is_on_schedule(self, tick: Int, move: Move, voltage: Voltage) -> Bool {
+// A sweep starts at every interval, and climbs the grid by one voltage a tick, passing over that of
+// its recheck. The recheck comes straight after that.
+pub spec fn Settings.is_on_schedule(
+  self,
+  tick: Int,
+  recheck: Voltage?,
+  move: Move,
+  voltage: Voltage,
+) -> Bool {
   phase = tick % @sweep_interval
-  (move is :sweep) == (phase < @grid_size())
-    and if move is :sweep { voltage == @limits.low + @grid_step * phase }
-    and if move is :recheck { phase == @grid_size() and @may_recheck(tick, voltage) }
+  in_order = @limits.low + @grid_step * phase
+  has_passed = recheck is some(saved) and is_on_grid(self, saved) and saved <= in_order
+  (move is :sweep) == (phase < @upward_size(recheck))
+    and (move is :recheck) == (recheck is not none and phase == @upward_size(recheck))
+    and if move is :sweep {
+      voltage == if has_passed { in_order + @grid_step } else { in_order }
+    }
+    and if move is :recheck { voltage == recheck }
 }
 
 // The tracker during one tick. The ticks are numbered from 0.
@@ -63,32 +94,27 @@ pub type Tracker {
   pub readonly voltage: Voltage,
   pub readonly move: Move,
   pub readonly previous_voltage: Voltage,
-  recheck_voltage: Voltage?,  // the latest sweep's, if it has a recheck
-  best: OperatingPoint,       // the best that the latest sweep measured before this tick
+  pub readonly recheck_voltage: Voltage?,  // the latest sweep's, if it has a recheck
+  best: OperatingPoint,  // the best that the latest sweep measured before this tick
   previous_power: Power,
   swept: ProofOnly<List<OperatingPoint>>,  // all that it measured before this tick
 }
   claim @tick >= 0
   claim @settings.limits.low <= @voltage <= @settings.limits.high
   claim @settings.limits.has(@previous_voltage) and @settings.limits.has(@best.voltage)
-  claim @settings.is_on_schedule(@tick, @move, @voltage)
+  claim @settings.is_on_schedule(@tick, @recheck_voltage, @move, @voltage)
   claim if @move is :up { @previous_voltage < @voltage }
   claim if @move is :down { @previous_voltage > @voltage }
   claim if @move is :hold { @settings.limits.low == @settings.limits.high }
-  claim (@move is :recheck)
-    == (@recheck_voltage is not none and @tick % @settings.sweep_interval == @settings.grid_size())
-  claim if @move is :recheck { @voltage == @recheck_voltage }
 
   // With rechecks, every sweep but the first has one, wherever the tracker was.
   claim (@recheck_voltage is not none) == (@settings.rechecks and @tick >= @settings.sweep_interval)
-  claim if @recheck_voltage is some(voltage) {
-    @settings.limits.has(voltage) and @settings.may_recheck(@tick, voltage)
-  }
+  claim if @recheck_voltage is some(voltage) { @settings.limits.has(voltage) }
   claim @swept.size == min(
     @tick % @settings.sweep_interval,
-    @settings.grid_size() + if @recheck_voltage is none { 0 } else { 1 },
+    @settings.upward_size(@recheck_voltage) + if @recheck_voltage is none { 0 } else { 1 },
   )
-  claim @swept.size == 0 or @settings.is_best_of_sweep(@best, @swept)
+  claim @swept.size == 0 or @settings.is_best_of_sweep(@best, @swept, @recheck_voltage)
   claim if @move is :sweep and @swept.size > 0 { @best.voltage < @voltage }
 
 // Whether it's the point with the most power, where the lowest voltage wins a tie.
@@ -98,19 +124,20 @@ pub spec fn is_best_of(best: OperatingPoint, points: [OperatingPoint]) -> Bool {
   }
 }
 
-// A point after the grid's is the recheck, which is the best unless another has more power.
+// A point after the upward ones is the recheck, which is the best unless another has more power.
 pub spec fn Settings.is_best_of_sweep(
   self,
   best: OperatingPoint,
   points: [OperatingPoint],
+  recheck_voltage: Voltage?,
 ) -> Bool {
-  if points.size <= @grid_size() { return is_best_of(best, points) }
-  grid = points[..points.size - 1]
+  if points.size <= @upward_size(recheck_voltage) { return is_best_of(best, points) }
+  upward = points[..points.size - 1]
   recheck = points[points.size - 1]
-  if every point in grid { point.power <= recheck.power } {
+  if every point in upward { point.power <= recheck.power } {
     best == recheck
   } else {
-    is_best_of(best, grid)
+    is_best_of(best, upward)
   }
 }
 
@@ -134,15 +161,16 @@ pub fn Tracker.new(settings: Settings) -> Tracker {
 
 // The best point of the latest sweep, once `power` has been measured during this tick.
 pub fn Tracker.sweep_best(self, power: Power) -> OperatingPoint {
-  claim @settings.is_best_of_sweep(result, @swept_with(power))
+  claim @settings.is_best_of_sweep(result, @swept_with(power), @recheck_voltage)
 
   // However ties are settled, the sweep measured it, and measured no more anywhere else.
   claim @swept_with(power).has(result)
   claim every point in @swept_with(power) { point.power <= result.power }
 
+  // A recheck is its sweep's first tick if it has saved the grid's only voltage.
   is_best = match @move {
     :sweep => @tick % @settings.sweep_interval == 0 or power > @best.power
-    :recheck => power >= @best.power
+    :recheck => @tick % @settings.sweep_interval == 0 or power >= @best.power
     :returning | :up | :down | :hold => false
   }
 
@@ -158,7 +186,8 @@ spec fn Tracker.swept_with(self, power: Power) -> [OperatingPoint] {
 }
 
 // Takes the power that was measured during this tick, and chooses the voltage for the next.
-pub fn Tracker.advance(edit self, power: Power) {
+// It's inline for `size`, which calls it for every rating at every tick.
+pub inline fn Tracker.advance(edit self, power: Power) {
   claim @settings == old @settings and @tick == old @tick + 1
   claim @previous_voltage == old @voltage and @previous_power == power
   claim if @move is not :sweep | :recheck {
@@ -168,11 +197,11 @@ pub fn Tracker.advance(edit self, power: Power) {
   claim @swept
     == if @tick % @settings.sweep_interval == 0 { [] } else { (old self).swept_with(power) }
 
-  // A sweep rechecks the voltage of the tick before it, whenever it may.
+  // A sweep rechecks the voltage of the tick before it.
   claim @recheck_voltage
     == if @tick % @settings.sweep_interval != 0 {
       old @recheck_voltage
-    } else if @settings.may_recheck(@tick, old @voltage) {
+    } else if @settings.rechecks {
       old @voltage
     } else {
       none
@@ -225,7 +254,8 @@ fn Tracker.next_command(self, power: Power, best_voltage: Voltage) -> (Move, Vol
 
   phase = (@tick + 1) % @settings.sweep_interval
   if phase < @settings.grid_size() {
-    return (:sweep, @settings.limits.low + @settings.grid_step * phase)
+    recheck = if phase == 0 { @settings.recheck_of(@voltage) } else { @recheck_voltage }
+    return @settings.grid_command(phase, recheck)
   }
 
   if @move is :sweep and @recheck_voltage is some(voltage) { return (:recheck, voltage) }
@@ -259,7 +289,7 @@ pub proof fn its_moves_are_foreseen(tracker: Tracker, curve: PowerCurve, best_vo
 
   spec leg = Leg { from: tracker.previous_voltage, to: tracker.voltage }
   spec command = tracker.next_command(curve.power_at(tracker.voltage), best_voltage)
-  claim command.0 is :sweep or command.1 == curve.next_leg(leg, tracker.settings.step).to
+  claim command.0 is :sweep | :recheck or command.1 == curve.next_leg(leg, tracker.settings.step).to
 }
 
 spec fn is_on_grid(settings: Settings, voltage: Voltage) -> Bool {
@@ -269,14 +299,20 @@ spec fn is_on_grid(settings: Settings, voltage: Voltage) -> Bool {
 
 // These show that keeping to the schedule, as every tracker and every run does, visits each grid
 // voltage exactly once in each interval.
-pub proof fn a_sweep_stays_on_the_grid(settings: Settings, tick: Int, voltage: Voltage) {
-  require tick >= 0, settings.is_on_schedule(tick, :sweep, voltage)
+pub proof fn a_sweep_stays_on_the_grid(
+  settings: Settings,
+  tick: Int,
+  recheck: Voltage?,
+  voltage: Voltage,
+) {
+  require tick >= 0, settings.is_on_schedule(tick, recheck, :sweep, voltage)
 
   claim is_on_grid(settings, voltage)
 }
 
 pub proof fn a_sweep_visits_no_voltage_twice(
   settings: Settings,
+  recheck: Voltage?,
   first: Int,
   first_move: Move,
   second: Int,
@@ -284,8 +320,8 @@ pub proof fn a_sweep_visits_no_voltage_twice(
   voltage: Voltage,
 ) {
   require 0 <= first < second, first_move is :sweep | :recheck, second_move is :sweep | :recheck
-  require settings.is_on_schedule(first, first_move, voltage)
-  require settings.is_on_schedule(second, second_move, voltage)
+  require settings.is_on_schedule(first, recheck, first_move, voltage)
+  require settings.is_on_schedule(second, recheck, second_move, voltage)
 
   claim first / settings.sweep_interval != second / settings.sweep_interval
 }
@@ -295,12 +331,23 @@ pub proof fn a_sweep_misses_no_voltage(
   settings: Settings,
   wanted: Voltage,
   tick: Int,
+  recheck: Voltage?,
   move: Move,
   voltage: Voltage,
 ) {
-  require is_on_grid(settings, wanted), settings.is_on_schedule(tick, move, voltage)
+  require is_on_grid(settings, wanted), settings.is_on_schedule(tick, recheck, move, voltage)
 
-  spec phase = (wanted.units - settings.limits.low.units) / settings.grid_step.units
-  claim 0 <= phase < settings.sweep_interval
-  claim if tick % settings.sweep_interval == phase { move is :sweep and voltage == wanted }
+  spec position = (wanted.units - settings.limits.low.units) / settings.grid_step.units
+  spec phase = if wanted == recheck {
+    settings.grid_size() - 1
+  } else if recheck is some(saved) and is_on_grid(settings, saved) and saved < wanted {
+    position - 1
+  } else {
+    position
+  }
+
+  claim 0 <= phase < settings.grid_size()
+  claim if tick % settings.sweep_interval == phase {
+    move is :sweep | :recheck and voltage == wanted
+  }
 }

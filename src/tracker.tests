@@ -130,6 +130,32 @@ test "a sweep that begins from a grid voltage saves that one for last" {
       + "up 42.0, down 40.0"
 }
 
+test "a saved voltage wins a tie at the top of the grid, and may be at the bottom" {
+  (top, expected) = each(
+    (50, "sweep 10.0, sweep 20.0, sweep 30.0, sweep 40.0, sweep 50.0, down 40.0"),
+    (10, "sweep 20.0, sweep 30.0, sweep 40.0, sweep 50.0, sweep 10.0, up 20.0"),
+  )
+  chosen = Settings {
+    ..rechecking,
+    limits: Limits { low: 10, high: 50 },
+    step: 10,
+    sweep_interval: 41,
+  }
+
+  history = follow(chosen, 47, (tick, voltage) => {
+    if tick < 41 { hill(voltage, Volts(top), 500) } else { 7 }
+  })
+
+  expect history[40].voltage == Volts(top) and commands(history[41..]) == expected
+}
+
+test "a sweep that saves the grid's only voltage forgets what the one before it measured" {
+  fixed = Settings { ..rechecking, limits: Limits { low: 30, high: 30 }, sweep_interval: 3 }
+  history = follow(fixed, 5, (tick, _) => if tick < 3 { 9 } else { 5 })
+  expect commands(history) == "sweep 30.0, hold 30.0, hold 30.0, sweep 30.0, hold 30.0"
+  expect history[4].best == OperatingPoint { voltage: 30, power: 5 }
+}
+
 type Tenths = Int where 1 <= it <= 60
 
 test "the rules hold whatever is measured" (
