@@ -173,6 +173,11 @@ refused.
   tracking.
 - **A small `--step` makes a sweep dear.** After a sweep the tracker returns one step a tick, where
   a real inverter may jump. Sweeps cost 3% of the energy by default, and 37% with `--step 0.2`.
+- **An upper limit far past open circuit lowers the harvest.** Each sweep goes on to the top of its
+  grid, where there's no power, and walks back. `report --max-voltage 1000` harvests 1677 Wh, against
+  1926 Wh at 750 V, from the same available energy. When you compare inverters, set `--max-voltage`
+  no higher than the field's open-circuit voltage. That's where the power falls to zero in `curve
+  --cloud-cover 0 --max-voltage 10000`, and it's 756 V for the default field.
 
 ## What's proved
 

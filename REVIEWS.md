@@ -1,5 +1,8 @@
 # Reviews
 
+The owner has settled all four questions below. README.md has the answers, and clipping keeps the
+warning that it had.
+
 ## 2027-01-07, of d64c433
 
 **No bug was found.**
