@@ -56,14 +56,15 @@ available power is lost below the limits if its voltage is under the lower limit
 above them. Each figure is rounded by itself, so the last digits may not add up.
 
 The tracker only tracks between the end of a return and the next sweep. If a sweep and its return
-fill the whole interval, so that its `For s` equals the interval, two lines under the table of sweeps
-say so. A sweep that the run's end cuts shorter than that doesn't count. For `report --tick 1s`:
+fill the whole interval, so that its `For s` equals the interval, two lines under the table of
+sweeps say so. A sweep that the run's end cuts shorter than that doesn't count. For
+`report --tick 1s`:
 
     Sweeps that left no time to track: 8 of 10
     Try a longer --sweep-interval, a shorter --tick or a larger --step.
 
-If no tick's move is `up`, `down` or `hold`, as with `--tick 2s`, then in place of "The tracker never
-sat on a local peak" the report says:
+If no tick's move is `up`, `down` or `hold`, as with `--tick 2s`, then in place of "The tracker
+never sat on a local peak" the report says:
 
     The tracker never got to track, so this run can't show a local peak.
 
@@ -90,9 +91,9 @@ power.
 ## Ending a sweep where it began
 
 A sweep ends at the top of its grid, and the tracker then walks back, often to about where it was.
-With `--recheck`, each sweep but the first ends with a recheck of the voltage that was commanded just
-before the sweep. If that measures at least as much as every other tick of the sweep, it's the best
-voltage, and there's no return. Otherwise the return starts from there.
+With `--recheck`, each sweep but the first ends with a recheck of the voltage that was commanded
+just before the sweep. If that measures at least as much as every other tick of the sweep, it's the
+best voltage, and there's no return. Otherwise the return starts from there.
 
 A sweep still visits each grid voltage exactly once:
 - **If the tracker was on a grid voltage,** the sweep saves that one for last. It visits the others
@@ -174,10 +175,10 @@ refused.
 - **A small `--step` makes a sweep dear.** After a sweep the tracker returns one step a tick, where
   a real inverter may jump. Sweeps cost 3% of the energy by default, and 37% with `--step 0.2`.
 - **An upper limit far past open circuit lowers the harvest.** Each sweep goes on to the top of its
-  grid, where there's no power, and walks back. `report --max-voltage 1000` harvests 1677 Wh, against
-  1926 Wh at 750 V, from the same available energy. When you compare inverters, set `--max-voltage`
-  no higher than the field's open-circuit voltage. That's where the power falls to zero in `curve
-  --cloud-cover 0 --max-voltage 10000`, and it's 756 V for the default field.
+  grid, where there's no power, and walks back. `report --max-voltage 1000` harvests 1677 Wh,
+  against 1926 Wh at 750 V, from the same available energy. When you compare inverters, set
+  `--max-voltage` no higher than the field's open-circuit voltage. That's where the power falls to
+  zero in `curve --cloud-cover 0 --max-voltage 10000`, and it's 756 V for the default field.
 
 ## What's proved
 
@@ -236,8 +237,8 @@ For a run's totals, before rounding:
   energy at any voltage, and none is negative. What's left is the available energy.
 
 For a report:
-- It says that the tracker never sat on a local peak just if it found no stretch on one, and at least
-  one tick's move was `up`, `down` or `hold`. Finding the stretches is only tested.
+- It says that the tracker never sat on a local peak just if it found no stretch on one, and at
+  least one tick's move was `up`, `down` or `hold`. Finding the stretches is only tested.
 
 For the options:
 - `report`, `series` and `size` pass every option about the field, the weather, the ratings, the
