@@ -88,6 +88,17 @@ test "report says which sweeps left no time to track, and if the tracker never g
   })
 }
 
+test "report lists a stretch that lasts just --min-stretch, and counts the shorter ones"
+    with scenarios {
+  with_tool(() => {
+    expect run_command(
+      "report --min-stretch 6s --sunlight 950 --seed 2 --rows 2 --min-voltage 300 "
+        + "--max-voltage 700 --grid-step 100 --step 25 --tick 2s --sweep-interval 80s "
+        + "--duration 160s"
+    ) == CommandResult { stdout: golden_text("min_stretch.txt") }
+  })
+}
+
 test "report counts the stretches that are too short to list" with scenarios {
   with_tool(() => {
     expect run_command("report {stuck_run} --min-stretch 15s").stdout
@@ -148,6 +159,16 @@ test "a small module under a clear sky has no local peak" with scenarios {
         + "--duration 10s"
     )
     expect report.stdout.contains("The tracker never sat on a local peak.")
+  })
+}
+
+// From 32 s to 42 s, a full shadow leaves the tracker past open circuit.
+test "series marks no tick of a stranded tracker, which comes down" with scenarios {
+  with_tool(() => {
+    expect run_command(
+      "series --seed 5 --rows 1 --shade-light 0 --wind-speed 5 --min-voltage 300 --max-voltage 700 "
+        + "--grid-step 300 --step 50 --tick 2s --sweep-interval 100s --duration 48s"
+    ) == CommandResult { stdout: golden_text("stranded.csv") }
   })
 }
 
@@ -450,6 +471,34 @@ test "ratings that are out of range or too fine are refused" with scenarios {
   })
 }
 
+test "curve shows two strings in different shade" with scenarios {
+  with_tool(() => {
+    expect run_command(
+      "curve --at 80s --rows 2 --module-pitch 1.5 --min-voltage 427.4 --max-voltage 427.8"
+    ) == CommandResult { stdout: golden_text("shaded_curve.csv") }
+  })
+}
+
+test "curve falls to nothing at open circuit, whatever the ratings and the sweeps" with scenarios {
+  with_tool(() => {
+    expect run_command(
+      "curve --cloud-cover 0 --rows 1 --min-voltage 755.7 --max-voltage 756.1 --max-power 1 "
+        + "--max-current 0.1 --recheck --sweep-interval 250ms"
+    )
+      == CommandResult {
+        stdout: """
+          voltage_v,power_w,string_1_a
+          755.7,17.683,0.0234
+          755.8,9.747,0.0129
+          755.9,1.808,0.0024
+          756.0,0.000,0.0000
+          756.1,0.000,0.0000
+
+          """,
+      }
+  })
+}
+
 test "curve ignores the ratings" with scenarios {
   with_tool(() => {
     expect run_command("curve {unusual_run} --max-power 1 --max-current 0.1")
@@ -593,6 +642,23 @@ test "report counts a saved voltage in Visited once it has been visited" with sc
   })
 }
 
+test "size repeats the row of a repeated rating, with rechecks and a current rating"
+    with scenarios {
+  with_tool(() => {
+    expect run_command(
+      "size 6000 9000 6000 --recheck --max-current 14.5 --rows 2 --modules 18 --cells 72 "
+        + "--bypass-diodes 2 --photocurrent 10.5 --seed 3 --grid-step 100 --step 25 --tick 1s "
+        + "--sweep-interval 25s --duration 135s"
+    )
+      == CommandResult {
+        stdout: size_header
+          + "6000,2.17,145.652,90.420,34.97,65.000\n"
+          + "9000,1.45,178.049,49.832,19.27,65.000\n"
+          + "6000,2.17,145.652,90.420,34.97,65.000\n",
+      }
+  })
+}
+
 test "every row of size saves a grid voltage for last" with scenarios {
   with_tool(() => {
     expect run_command("size 15000 25000 --recheck --step 10 --duration 70s") == CommandResult {
@@ -661,6 +727,15 @@ test "no bypass diodes, equal limits and the shortest times are accepted" with s
 
           """,
       }
+  })
+}
+
+test "with equal limits, a recheck is its sweep's only tick, and the tracker holds" with scenarios {
+  with_tool(() => {
+    expect run_command(
+      "series --recheck --cloud-cover 0 --rows 2 --bypass-diodes 0 --min-voltage 600 "
+        + "--max-voltage 600 --tick 1ms --sweep-interval 3ms --duration 7ms"
+    ) == CommandResult { stdout: golden_text("recheck_and_hold.csv") }
   })
 }
 
