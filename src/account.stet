@@ -22,7 +22,7 @@ pub spec fn of(scenario: Scenario, sky: Sky, ticks: Int) -> Account? {
 
   if ticks <= 0 {
     return Account {
-      tracker: Tracker(scenario.tracker),
+      tracker: Tracker(scenario.settings),
       available: 0,
       harvested: 0,
       clipped: 0,
@@ -33,7 +33,7 @@ pub spec fn of(scenario: Scenario, sky: Sky, ticks: Int) -> Account? {
 
   before = try of(scenario, sky, ticks - 1)
   time = try Elapsed.of(scenario.tick_length * (ticks - 1))
-  curve = try curve_at(scenario.field, sky, time, scenario.tracker.limits)
+  curve = try curve_at(scenario.field, sky, time, scenario.settings.limits)
   before.after(curve, scenario.ratings)
 }
 

@@ -9,7 +9,8 @@ import ./strings { CellCount, DiodeCount, DiodeDrop, Module }
 import ./tracker
 import ./units { Limits, Voltage, VoltageStep }
 
-pub type Period = Duration
+// A length of time.
+pub type Span = Duration
   where 1ms <= it <= 8760h and it.micros() % 1000 == 0,
     "must be a whole number of milliseconds, from 1ms to 8760h"
 
@@ -22,7 +23,7 @@ pub type Command =
   | size(watts: PowerRatings)  // print the harvest and the clipping at each power rating, as CSV
 
 pub data ReportOptions {
-  min_stretch: Period = 1s,  // the shortest stretch on a local peak to list
+  min_stretch: Span = 1s,  // the shortest stretch on a local peak to list
 }
 
 pub data CurveOptions {
@@ -54,16 +55,16 @@ pub data Options {
   wind_from: Bearing = 270.0,    // where the wind comes from, clockwise from north
   seed: u64 = 1,                 // chooses the clouds
 
-  min_voltage: Voltage = 250,    // the inverter's lower limit
-  max_voltage: Voltage = 750,    // the inverter's upper limit
-  max_power: PowerRating?,       // the most power that the inverter takes
-  max_current: CurrentRating?,   // the most current that the inverter takes
-  step: VoltageStep = 4,         // the tracker's largest move between sweeps
-  grid_step: VoltageStep = 20,   // spacing of the voltages that a sweep visits
-  sweep_interval: Period = 60s,  // time from the start of one sweep to the next
-  recheck: Bool,                 // end a sweep at the voltage before it, saved for last if on grid
-  tick: Period = 100ms,          // time between the tracker's moves
-  duration: Period = 600s,       // length of the run
+  min_voltage: Voltage = 250,   // the inverter's lower limit
+  max_voltage: Voltage = 750,   // the inverter's upper limit
+  max_power: PowerRating?,      // the most power that the inverter takes
+  max_current: CurrentRating?,  // the most current that the inverter takes
+  step: VoltageStep = 4,        // the tracker's largest move between sweeps
+  grid_step: VoltageStep = 20,  // spacing of the voltages that a sweep visits
+  sweep_interval: Span = 60s,   // time from the start of one sweep to the next
+  recheck: Bool,                // end a sweep at the voltage before it, saved for last if on grid
+  tick: Span = 100ms,           // time between the tracker's moves
+  duration: Span = 600s,        // length of the run
 
   command: Command,
 }
@@ -124,7 +125,7 @@ pub spec fn Options.describes_weather(self, weather: Weather) -> Bool {
 }
 
 pub spec fn Options.describes(self, scenario: Scenario) -> Bool {
-  settings = scenario.tracker
+  settings = scenario.settings
   @describes_field(scenario.field)
     and @describes_weather(scenario.weather)
     and settings.limits.low == @min_voltage
@@ -199,7 +200,7 @@ pub fn Options.scenario(self) -> Scenario {
   Scenario {
     field: @field(),
     weather: @weather(),
-    tracker: tracker.Settings {
+    settings: tracker.Settings {
       limits: @limits(),
       step: @step,
       grid_step: @grid_step,
@@ -212,8 +213,8 @@ pub fn Options.scenario(self) -> Scenario {
   }
 }
 
-fn Options.whole_ticks(self, period: Period) -> Size? {
-  if period.micros() % @tick.micros() == 0 { period / @tick } else { none }
+fn Options.whole_ticks(self, span: Span) -> Size? {
+  if span.micros() % @tick.micros() == 0 { span / @tick } else { none }
 }
 
 fn invalid(message: LogLine) -> cli.Error { cli.invalid("shadesim", message) }

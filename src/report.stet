@@ -4,7 +4,7 @@ import ./account
 import ./meter { Energy, Meter, percent, watt_hours }
 import ./simulation { Scenario }
 import ./sky { Sky }
-import ./summary { Period, Summary, summarize }
+import ./summary { Summary, TimelineLine, summarize }
 import ./units { seconds }
 
 const timeline_lines = 40
@@ -33,22 +33,21 @@ pub fn text(scenario: Scenario, min_stretch: Duration) -> Text {
 }
 
 fn Report.timeline(self) -> Text {
-  periods = @summary.periods
-  full_scale = periods
-      .map(period => period.meter.mean_watts(period.meter.available))
+  full_scale = @summary.timeline
+      .map(line => line.meter.mean_watts(line.meter.available))
       .max_by(watts => watts)
     else panic("a run has a tick")
 
   var rows: List<List<Text>> = [["From s", "Available W", "Harvested W", "# harvested, - lost"]]
-  for period in periods {
-    available = period.meter.mean_watts(period.meter.available)
-    harvested = period.meter.mean_watts(period.meter.harvested)
+  for line in @summary.timeline {
+    available = line.meter.mean_watts(line.meter.available)
+    harvested = line.meter.mean_watts(line.meter.harvested)
     rows.push([
-      @time_text(period.start),
+      @time_text(line.start),
       available.to_fixed(1),
       harvested.to_fixed(1),
       bar(harvested, available, full_scale),
-      events(period),
+      events(line),
     ])
   }
 
@@ -64,16 +63,16 @@ fn bar_length(share: F64) -> Size {
   (share * F64(bar_width)).round().to_int(0, bar_width) else panic("no bar is over the full scale")
 }
 
-fn events(period: Period) -> Text {
+fn events(line: TimelineLine) -> Text {
   var names = List<Text>()
-  if period.has_sweep { names.push("sweep") }
-  if period.has_local_peak { names.push("local peak") }
-  if period.meter.clipped() > 0 { names.push("clipped") }
+  if line.has_sweep { names.push("sweep") }
+  if line.has_local_peak { names.push("local peak") }
+  if line.meter.clipped() > 0 { names.push("clipped") }
   names.join(", ")
 }
 
 fn Report.sweeps(self) -> Text {
-  grid_size = @scenario.tracker.grid_size()
+  grid_size = @scenario.settings.grid_size()
   var rows: List<List<Text>> = [["From s", "For s", "Visited", "Best V", "Best W", "Lost Wh"]]
   for sweep in @summary.sweeps {
     rows.push([
@@ -87,7 +86,7 @@ fn Report.sweeps(self) -> Text {
   }
 
   var text = "Sweeps, each with its return to the best voltage\n" + number_table(rows)
-  filled = @summary.sweeps.count(sweep => sweep.meter.ticks == @scenario.tracker.sweep_interval)
+  filled = @summary.sweeps.count(sweep => sweep.meter.ticks == @scenario.settings.sweep_interval)
   if filled > 0 {
     text += "Sweeps that left no time to track: {filled} of {@summary.sweeps.size}\n"
       + "Try a longer --sweep-interval, a shorter --tick or a larger --step.\n"

@@ -15,12 +15,12 @@ test "what a report says of the tracking is true of the run's ticks" (
   rechecks: Bool,
   seed: u64,
 ) {
-  limits = short_run.tracker.limits
+  limits = short_run.settings.limits
   sweep_interval = tracker.longest_sweep(limits, 40, rechecks) + spare_ticks
   scenario = Scenario {
     ..short_run,
     weather: Weather { ..short_run.weather, seed },
-    tracker: Settings { limits, step: VoltageStep(step), grid_step: 40, sweep_interval, rechecks },
+    settings: Settings { limits, step: VoltageStep(step), grid_step: 40, sweep_interval, rechecks },
     tick_length: 1s,
     ticks,
   }

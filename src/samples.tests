@@ -44,7 +44,7 @@ pub const small_field = Field {
 pub const short_run = Scenario {
   field: small_field,
   weather: Weather { ..cumulus, cloud_size: 30.0, cloud_edge: 2.0, wind_speed: 1.0 },
-  tracker: Settings {
+  settings: Settings {
     limits: Limits { low: 20, high: 140 },
     step: 2,
     grid_step: 10,

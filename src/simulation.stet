@@ -13,7 +13,7 @@ import ./units { Limits, Power, Voltage }
 pub data Scenario {
   field: Field,
   weather: Weather,
-  tracker: Settings,
+  settings: Settings,
   tick_length: Duration,
   ticks: Size,
   ratings: Ratings = Ratings {},
@@ -108,11 +108,11 @@ pub data Conditions {
 
 pub fn Scenario.conditions(self, sky: Sky, tick: Int, looks_past_limits: Bool) -> Conditions {
   claim result.time == @tick_length * tick
-  claim curve_at(@field, sky, result.time, @tracker.limits) == result.curve
+  claim curve_at(@field, sky, result.time, @settings.limits) == result.curve
   claim before Field.lights(_, _, time) { time == @tick_length * tick }
 
   time = @tick_length * tick
-  Solution { lights, strings, curve } = solve(@field, sky, time, @tracker.limits)
+  Solution { lights, strings, curve } = solve(@field, sky, time, @settings.limits)
   Conditions {
     time,
     mean_light: lights.sum(row => row.sum()) / F64(@field.rows * @field.modules_per_string),
@@ -142,7 +142,7 @@ pub const batch_size = 64
 // Passes each tick's sample to `record`, in order. Finding the peak at any voltage takes time, so
 // the samples only have it with `looks_past_limits`.
 pub fn run<E>(scenario: Scenario, looks_past_limits: Bool, record: fn(Sample) fails E) {
-  spec settings = scenario.tracker
+  spec settings = scenario.settings
 
   // There's one sample for each tick, in order.
   claim if succeeds { deliver.calls.size == scenario.ticks }
@@ -206,7 +206,7 @@ pub fn run<E>(scenario: Scenario, looks_past_limits: Bool, record: fn(Sample) fa
   }
 
   sky = Sky(scenario.weather)
-  var tracker = Tracker(scenario.tracker)
+  var tracker = Tracker(scenario.settings)
   for first in 0..scenario.ticks by batch_size {
     invariant tracker.settings == settings and tracker.tick == first
     invariant account.of(scenario, sky, first) is some(now) and identical(tracker, now.tracker)

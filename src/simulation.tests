@@ -40,7 +40,7 @@ test "each tick's powers are the model's, in that tick's light" {
 }
 
 test "any modules in any weather can be simulated" (module: Module, weather: Weather) {
-  tracker = Settings {
+  settings = Settings {
     limits: Limits { low: 0, high: 20 },
     step: 3,
     grid_step: 7,
@@ -48,7 +48,7 @@ test "any modules in any weather can be simulated" (module: Module, weather: Wea
   }
 
   field = Field { ..short_run.field, module }
-  samples = samples_of(Scenario { ..short_run, field, weather, tracker, ticks: 8 })
+  samples = samples_of(Scenario { ..short_run, field, weather, settings, ticks: 8 })
   expect samples.all(sample => sample.harvested <= sample.available.power)
   expect samples.map(sample => sample.move is :sweep)
     == [true, true, true, false, false, false, true, true]
@@ -65,10 +65,10 @@ test "a tracker that's sweeping or returning isn't sitting on a peak" {
 }
 
 test "a shadow that stays traps the tracker, until the next sweep frees it" {
-  limits = short_run.tracker.limits
+  limits = short_run.settings.limits
   sunny = combine(short_run.field.solve_strings([[1000.0, 1000.0, 1000.0, 1000.0]]), limits)
   shaded = combine(short_run.field.solve_strings([[1000.0, 1000.0, 200.0, 200.0]]), limits)
-  var tracker = Tracker(short_run.tracker), samples = List<Sample>()
+  var tracker = Tracker(short_run.settings), samples = List<Sample>()
   for tick in 0..200 {
     samples.push(Sample(100ms * tick, 0.0, tracker, if tick < 50 { sunny } else { shaded }))
     tracker.advance(samples[tick].harvested)
@@ -166,7 +166,7 @@ test "a long run is one tracker's, which keeps its schedule and its step to the 
   }
 
   field = Field { ..short_run.field, rows: 1, modules_per_string: 1 }
-  samples = samples_of(Scenario { ..short_run, field, tracker: settings, ticks: 10_000 })
+  samples = samples_of(Scenario { ..short_run, field, settings: settings, ticks: 10_000 })
   expect samples.size == 10_000
 
   var tracker = Tracker(settings)
@@ -190,13 +190,13 @@ test "with ratings, each tick's powers are what a look at every voltage gives" {
     each((1200, none), (none, 9.5), (1200, 11.5))
   scenario = Scenario { ..short_run, ratings: Ratings { max_power, max_current } }
   sky = Sky(scenario.weather)
-  limits = scenario.tracker.limits
+  limits = scenario.settings.limits
   samples = samples_of(scenario)
   expect samples.any(sample => sample.usable.power < sample.available.power)
   expect samples.map(sample => sample.available)
     == samples_of(short_run).map(sample => sample.available)
 
-  var tracker = Tracker(scenario.tracker)
+  var tracker = Tracker(scenario.settings)
   for sample in samples {
     curve = combine(scenario.field.solve_strings(scenario.field.lights(sky, sample.time)), limits)
     taken = limits.voltages().map(voltage => {

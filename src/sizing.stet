@@ -27,7 +27,7 @@ spec fn Offer.has_its_peaks(self, max_current: CurrentRating?) -> Bool {
 spec fn Offer.is_for(self, scenario: Scenario, sky: Sky, tick: Int) -> Bool {
   @has_its_peaks(scenario.ratings.max_current)
     and Elapsed.of(scenario.tick_length * tick) is some(time)
-    and curve_at(scenario.field, sky, time, scenario.tracker.limits) == @curve
+    and curve_at(scenario.field, sky, time, scenario.settings.limits) == @curve
 }
 
 fn Offer.new(scenario: Scenario, sky: Sky, tick: Int) -> Offer {
@@ -94,7 +94,7 @@ pub fn compare(scenario: Scenario, max_powers: [PowerRating]) -> List<Trial> {
   }
 
   sky = Sky(scenario.weather)
-  var trials = max_powers.map(max_power => Trial { max_power, tracker: Tracker(scenario.tracker) })
+  var trials = max_powers.map(max_power => Trial { max_power, tracker: Tracker(scenario.settings) })
   for first in 0..scenario.ticks by batch_size {
     invariant trials.size == max_powers.size
     invariant every at, trial in trials {
@@ -129,13 +129,13 @@ pub proof fn each_size_agrees_with_its_report(
   scenario: Scenario,
   max_powers: [PowerRating],
   at: Size,
-  max_periods: Int,
+  max_lines: Int,
 ) {
-  require at < max_powers.size, max_periods > 0
+  require at < max_powers.size, max_lines > 0
 
   spec alone = with_max_power(scenario, max_powers[at])
   claim if compare(scenario, max_powers) returns trials
-      and summarize(alone, max_periods) returns report
+      and summarize(alone, max_lines) returns report
       and Sky(scenario.weather) returns _ {
     trials[at].available == report.total.available
       and trials[at].harvested == report.total.harvested

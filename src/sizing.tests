@@ -28,8 +28,8 @@ test "each size has its own tracker, from the first tick to the last" {
 }
 
 test "each size makes its own rechecks" {
-  tracker = Settings { ..short_run.tracker, step: 2.3, sweep_interval: 40, rechecks: true }
-  scenario = Scenario { ..short_run, tracker, ticks: 140 }
+  settings = Settings { ..short_run.settings, step: 2.3, sweep_interval: 40, rechecks: true }
+  scenario = Scenario { ..short_run, settings, ticks: 140 }
   expect samples_of(scenario).count(sample => sample.move is :recheck) == 3
   expect_agreement(scenario, [700, 1_000_000_000])
 }
@@ -49,8 +49,8 @@ test "each size agrees with a run of its own, whatever other sizes are listed" (
   scenario = Scenario {
     ..short_run,
     weather: sky.Weather { ..short_run.weather, seed },
-    tracker: Settings {
-      ..short_run.tracker,
+    settings: Settings {
+      ..short_run.settings,
       step: units.Volts.units(step),
       grid_step: 50,
       sweep_interval: 9,

@@ -98,8 +98,6 @@ pub fn StringCurve.new(module: Module, lights: [Irradiance]) -> StringCurve {
   StringCurve { points }
 }
 
-pub fn StringCurve.open_circuit_voltage(self) -> F64 { @points[@points.size - 1].voltage }
-
 // Whether the string gives no current from this voltage up.
 pub fn StringCurve.is_open_at(self, voltage: F64) -> Bool {
   claim result == every point in @points { point.voltage <= voltage }

@@ -6,6 +6,8 @@ type Lights = List<Light> where 1 <= it.size <= 6
 // A voltage, as a percentage of the open-circuit voltage.
 type Percent = Int where 0 <= it <= 110
 
+fn StringCurve.open_circuit_voltage(self) -> F64 { @points[@points.size - 1].voltage }
+
 fn expect_model_current(module: Module, lights: [F64], percent: Int) {
   curve = StringCurve(module, lights)
   voltage = curve.open_circuit_voltage() * F64(percent) / 100.0

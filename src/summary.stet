@@ -20,16 +20,16 @@ fn Gap.watts(self) -> Watts { @global.power - @local.power }
 pub data Stretch { start: Duration, widest_gap: Gap, meter: Meter }
 
 // Consecutive ticks that are shown as one line of a timeline.
-pub data Period { start: Duration, meter: Meter, has_sweep: Bool, has_local_peak: Bool }
+pub data TimelineLine { start: Duration, meter: Meter, has_sweep: Bool, has_local_peak: Bool }
 
 pub type Summary {
   pub readonly total: Meter = Meter(),
   pub readonly sweeps: List<Sweep> = [],
   pub readonly stretches: List<Stretch> = [],
-  pub readonly periods: List<Period> = [],
+  pub readonly timeline: List<TimelineLine> = [],
   pub readonly limit_cost: LimitCost,
   settings: Settings,
-  period_ticks: Int,
+  ticks_per_line: Int,
   was_on_local_peak: Bool = false,
 }
 
@@ -71,19 +71,19 @@ spec fn is_total_of(scenario: Scenario, sky: Sky, meter: Meter) -> Bool {
     and meter.tracked_ticks == plain.tracked_ticks
 }
 
-// Runs the scenario, and divides it into at most `max_periods` periods.
-pub fn summarize(scenario: Scenario, max_periods: Int) -> Summary {
-  require max_periods > 0
+// Runs the scenario, and divides it into a timeline of at most `max_lines` lines.
+pub fn summarize(scenario: Scenario, max_lines: Int) -> Summary {
+  require max_lines > 0
   claim result.total.ticks == scenario.ticks
   claim result.other_loss() >= 0
-  claim result.limit_cost.limits == scenario.tracker.limits
+  claim result.limit_cost.limits == scenario.settings.limits
   claim result.limit_cost.within == result.total.available
   claim is_total_of(scenario, Sky(scenario.weather), result.total)
 
   var summary = Summary {
-    limit_cost: LimitCost(scenario.tracker.limits),
-    settings: scenario.tracker,
-    period_ticks: scenario.ticks.ceil_div(max_periods),
+    limit_cost: LimitCost(scenario.settings.limits),
+    settings: scenario.settings,
+    ticks_per_line: scenario.ticks.ceil_div(max_lines),
   }
 
   simulation.run(scenario, looks_past_limits: true, sample => {
@@ -116,7 +116,7 @@ fn Summary.add(edit self, sample: Sample) {
       0
     }
 
-  @add_to_period(sample)
+  @add_to_timeline(sample)
   if not sample.move.is_tracking { @add_to_sweep(sample) }
   if sample.local_peak is some(peak) { @add_to_stretch(sample, peak) }
   @was_on_local_peak = sample.local_peak is not none
@@ -124,9 +124,9 @@ fn Summary.add(edit self, sample: Sample) {
   @total.add(sample)
 }
 
-fn Summary.add_to_period(edit self, sample: Sample) {
-  if @total.ticks % @period_ticks == 0 {
-    @periods.push(Period {
+fn Summary.add_to_timeline(edit self, sample: Sample) {
+  if @total.ticks % @ticks_per_line == 0 {
+    @timeline.push(TimelineLine {
       start: sample.time,
       meter: Meter(),
       has_sweep: false,
@@ -134,10 +134,10 @@ fn Summary.add_to_period(edit self, sample: Sample) {
     })
   }
 
-  edit period = @periods[@periods.size - 1]
-  period.meter.add(sample)
-  if sample.move is :sweep | :recheck { period.has_sweep = true }
-  if sample.local_peak is not none { period.has_local_peak = true }
+  edit line = @timeline[@timeline.size - 1]
+  line.meter.add(sample)
+  if sample.move is :sweep | :recheck { line.has_sweep = true }
+  if sample.local_peak is not none { line.has_local_peak = true }
 }
 
 fn Summary.add_to_sweep(edit self, sample: Sample) {

@@ -11,17 +11,17 @@ fn expect_meter(meter: Meter, samples: [Sample]) {
   expect meter.harvested == samples.sum(sample => sample.harvested.units)
 }
 
-test "the total and the periods cover every tick once" {
+test "the total and the timeline's lines cover every tick once" {
   samples = samples_of(short_run)
   summary = summarize(short_run, 7)
   expect_meter(summary.total, samples)
-  expect summary.periods.size == 7
+  expect summary.timeline.size == 7
   for at, part in samples.chunks(43).list() {
-    period = summary.periods[at]
-    expect_meter(period.meter, part)
-    expect period.start == part[0].time
-    expect period.has_sweep == part.any(sample => sample.move is :sweep)
-    expect period.has_local_peak == part.any(sample => sample.local_peak is not none)
+    line = summary.timeline[at]
+    expect_meter(line.meter, part)
+    expect line.start == part[0].time
+    expect line.has_sweep == part.any(sample => sample.move is :sweep)
+    expect line.has_local_peak == part.any(sample => sample.local_peak is not none)
   }
 }
 
@@ -43,11 +43,11 @@ test "each sweep is listed with the voltage that the tracker returned to" {
   }
 }
 
-test "a recheck is part of its sweep and marks its period, but isn't a visit to the grid" {
+test "a recheck is part of its sweep and marks its line, but isn't a visit to the grid" {
   scenario = Scenario {
     ..short_run,
     weather: Weather { ..short_run.weather, cloud_cover: 0.0 },
-    tracker: Settings { ..short_run.tracker, rechecks: true },
+    settings: Settings { ..short_run.settings, rechecks: true },
     ticks: 120,
   }
 
@@ -60,7 +60,7 @@ test "a recheck is part of its sweep and marks its period, but isn't a visit to 
   expect_meter(sweep.meter, samples[100..114])
   expect sweep.visited == 13
   expect sweep.best == OperatingPoint { voltage: recheck.voltage, power: recheck.harvested }
-  expect summary.periods[113].has_sweep and not summary.periods[114].has_sweep
+  expect summary.timeline[113].has_sweep and not summary.timeline[114].has_sweep
 }
 
 test "the end of the run cuts a sweep short" {
@@ -88,7 +88,7 @@ const coarse_run = Scenario { ..short_run, tick_length: 2s, ticks: 15 }
 
 test "the cost of the limits is what each tick's whole curve has over its part within them" {
   limits = Limits { low: 100, high: 110 }
-  scenario = Scenario { ..coarse_run, tracker: Settings { ..coarse_run.tracker, limits } }
+  scenario = Scenario { ..coarse_run, settings: Settings { ..coarse_run.settings, limits } }
   sky = Sky(scenario.weather)
   var below = 0, above = 0, within = 0
   for tick in 0..15 {
@@ -117,7 +117,7 @@ test "the energy at any voltage doesn't depend on the limits or the tracker" (
 ) {
   limits = Limits { low: Volts.units(min(ends.0, ends.1)), high: Volts.units(max(ends.0, ends.1)) }
   sweep_interval = tracker.grid_size(limits, grid_step) + 1 + Int(spare_ticks)
-  other = Scenario { ..coarse_run, tracker: Settings { limits, step, grid_step, sweep_interval } }
+  other = Scenario { ..coarse_run, settings: Settings { limits, step, grid_step, sweep_interval } }
   expect summarize(other, 1).limit_cost.at_any_voltage
     == summarize(coarse_run, 1).limit_cost.at_any_voltage
 }
