@@ -167,7 +167,7 @@ pub fn run<E>(scenario: Scenario, looks_past_limits: Bool, record: fn(Sample) fa
   }
 
   claim before deliver(sample, _) {
-    sample.move is :sweep | :recheck
+    sample.move.is_sweeping
       or (last deliver(previous, _) returned _
         and -settings.step <= sample.voltage - previous.voltage <= settings.step)
   }
@@ -211,7 +211,7 @@ pub fn run<E>(scenario: Scenario, looks_past_limits: Bool, record: fn(Sample) fa
     invariant tracker.settings == settings and tracker.tick == first
     invariant account.of(scenario, sky, first) is some(now) and identical(tracker, now.tracker)
     invariant deliver.calls.size == tracker.tick
-    invariant tracker.move is :sweep | :recheck
+    invariant tracker.move.is_sweeping
       or (last deliver(previous, _) returned _
         and -settings.step <= tracker.voltage - previous.voltage <= settings.step)
     invariant tracker.tick == 0
@@ -225,7 +225,7 @@ pub fn run<E>(scenario: Scenario, looks_past_limits: Bool, record: fn(Sample) fa
       invariant account.of(scenario, sky, first + at) is some(now)
         and identical(tracker, now.tracker)
       invariant deliver.calls.size == tracker.tick
-      invariant tracker.move is :sweep | :recheck
+      invariant tracker.move.is_sweeping
         or (last deliver(previous, _) returned _
           and -settings.step <= tracker.voltage - previous.voltage <= settings.step)
       invariant tracker.tick == 0

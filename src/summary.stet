@@ -136,7 +136,7 @@ fn Summary.add_to_timeline(edit self, sample: Sample) {
 
   edit line = @timeline[@timeline.size - 1]
   line.meter.add(sample)
-  if sample.move is :sweep | :recheck { line.has_sweep = true }
+  if sample.move.is_sweeping { line.has_sweep = true }
   if sample.local_peak is not none { line.has_local_peak = true }
 }
 
@@ -150,7 +150,7 @@ fn Summary.add_to_sweep(edit self, sample: Sample) {
   edit sweep = @sweeps[@sweeps.size - 1]
   sweep.meter.add(sample)
   sweep.best = sample.sweep_best
-  if sample.move is :sweep | :recheck and @settings.grid_has(sample.voltage) { sweep.visited += 1 }
+  if sample.move.is_sweeping and @settings.grid_has(sample.voltage) { sweep.visited += 1 }
 }
 
 fn Summary.add_to_stretch(edit self, sample: Sample, peak: OperatingPoint) {

@@ -1,21 +1,11 @@
 // The maximum power point tracker. At every interval it sweeps a grid of voltages, returns to the
 // best of them, and then climbs from there by perturbing the voltage and observing the power.
-// A sweep may end with a recheck of the voltage that the tracker had just before it. If that's
-// on the grid, the sweep saves it for last.
+// A sweep may end with a recheck of the voltage that the tracker had just before it.
 // All that it knows of the field is the power at the voltage that it commanded.
+part schedule
+
 import ./power_curve { Leg, OperatingPoint, PowerCurve }
 import ./units { Limits, Power, Voltage, VoltageStep, Volts }
-
-// The grid starts at the lower limit, and has every `grid_step` from there that's within the
-// limits.
-pub fn grid_size(limits: Limits, grid_step: VoltageStep) -> Int {
-  (limits.high - limits.low).units / grid_step.units + 1
-}
-
-// The ticks that an interval has to allow for its sweep.
-pub fn longest_sweep(limits: Limits, grid_step: VoltageStep, rechecks: Bool) -> Int {
-  grid_size(limits, grid_step) + if rechecks { 1 } else { 0 }
-}
 
 pub data Settings {
   limits: Limits,
@@ -25,72 +15,24 @@ pub data Settings {
   rechecks: Bool = false,
 } where sweep_interval > longest_sweep(limits, grid_step, rechecks)
 
-pub fn Settings.grid_size(self) -> Int { grid_size(@limits, @grid_step) }
-
-pub fn Settings.grid_has(self, voltage: Voltage) -> Bool {
-  claim result == is_on_grid(self, voltage)
-
-  @limits.has(voltage) and (voltage - @limits.low).units % @grid_step.units == 0
-}
-
-// The recheck of a sweep that takes the tracker away from `voltage`.
-fn Settings.recheck_of(self, voltage: Voltage) -> Voltage? {
-  if @rechecks { voltage } else { none }
-}
-
-// A sweep's visit to the grid, `phase` ticks after it began.
-fn Settings.grid_command(self, phase: Int, recheck: Voltage?) -> (Move, Voltage) {
-  voltage = @limits.low + @grid_step * phase
-  if recheck is some(saved) and saved <= voltage and @grid_has(saved) {
-    return if phase == @grid_size() - 1 {
-      (:recheck, saved)
-    } else {
-      (:sweep, voltage + @grid_step)
-    }
-  }
-
-  (:sweep, voltage)
-}
-
 // How the tracker came to its voltage. It only holds if the limits leave no room to move.
-pub table Move | label: Str | is_tracking: Bool {
-  sweep        | "sweep"    | false
-  recheck      | "sweep"    | false
-  returning    | "return"   | false
-  up           | "up"       | true
-  down         | "down"     | true
-  hold         | "hold"     | true
+pub table Move | label: Str | is_sweeping: Bool | is_tracking: Bool {
+  sweep        | "sweep"    | true              | false
+  recheck      | "sweep"    | true              | false
+  returning    | "return"   | false             | false
+  up           | "up"       | false             | true
+  down         | "down"     | false             | true
+  hold         | "hold"     | false             | true
 }
 
-// How many voltages a sweep visits before its recheck: the whole grid, but for one that it saves.
-pub spec fn Settings.upward_size(self, recheck: Voltage?) -> Int {
-  @grid_size() - if recheck is some(saved) and is_on_grid(self, saved) { 1 } else { 0 }
-}
-
-// A sweep starts at every interval, and climbs the grid by one voltage a tick, passing over that of
-// its recheck. The recheck comes straight after that.
-pub spec fn Settings.is_on_schedule(
-  self,
-  tick: Int,
-  recheck: Voltage?,
-  move: Move,
-  voltage: Voltage,
-) -> Bool {
-  phase = tick % @sweep_interval
-  in_order = @limits.low + @grid_step * phase
-  has_passed = recheck is some(saved) and is_on_grid(self, saved) and saved <= in_order
-  (move is :sweep) == (phase < @upward_size(recheck))
-    and (move is :recheck) == (recheck is not none and phase == @upward_size(recheck))
-    and if move is :sweep {
-      voltage == if has_passed { in_order + @grid_step } else { in_order }
-    }
-    and if move is :recheck { voltage == recheck }
-}
+// Claims use this column to exempt a tick from the rule of one step, so it has a claim of its own.
+claim every move: Move { move.is_sweeping == (move is :sweep | :recheck) }
 
 // The tracker during one tick. The ticks are numbered from 0.
 pub type Tracker {
   pub readonly settings: Settings,
   pub readonly tick: Int,
+  phase: Int,  // the tick's place in its interval, which is 0 as a sweep begins
   pub readonly voltage: Voltage,
   pub readonly move: Move,
   pub readonly previous_voltage: Voltage,
@@ -99,7 +41,7 @@ pub type Tracker {
   previous_power: Power,
   swept: ProofOnly<List<OperatingPoint>>,  // all that it measured before this tick
 }
-  claim @tick >= 0
+  claim @tick >= 0 and @phase == @tick % @settings.sweep_interval
   claim @settings.limits.low <= @voltage <= @settings.limits.high
   claim @settings.limits.has(@previous_voltage) and @settings.limits.has(@best.voltage)
   claim @settings.is_on_schedule(@tick, @recheck_voltage, @move, @voltage)
@@ -111,7 +53,7 @@ pub type Tracker {
   claim (@recheck_voltage is not none) == (@settings.rechecks and @tick >= @settings.sweep_interval)
   claim if @recheck_voltage is some(voltage) { @settings.limits.has(voltage) }
   claim @swept.size == min(
-    @tick % @settings.sweep_interval,
+    @phase,
     @settings.upward_size(@recheck_voltage) + if @recheck_voltage is none { 0 } else { 1 },
   )
   claim @swept.size == 0 or @settings.is_best_of_sweep(@best, @swept, @recheck_voltage)
@@ -149,6 +91,7 @@ pub fn Tracker.new(settings: Settings) -> Tracker {
   Tracker {
     settings,
     tick: 0,
+    phase: 0,
     voltage,
     move: :sweep,
     previous_voltage: voltage,
@@ -169,8 +112,8 @@ pub fn Tracker.sweep_best(self, power: Power) -> OperatingPoint {
 
   // A recheck is its sweep's first tick if it has saved the grid's only voltage.
   is_best = match @move {
-    :sweep => @tick % @settings.sweep_interval == 0 or power > @best.power
-    :recheck => @tick % @settings.sweep_interval == 0 or power >= @best.power
+    :sweep => @phase == 0 or power > @best.power
+    :recheck => @phase == 0 or power >= @best.power
     :returning | :up | :down | :hold => false
   }
 
@@ -178,11 +121,7 @@ pub fn Tracker.sweep_best(self, power: Power) -> OperatingPoint {
 }
 
 spec fn Tracker.swept_with(self, power: Power) -> [OperatingPoint] {
-  if @move is :sweep | :recheck {
-    @swept + [OperatingPoint { voltage: @voltage, power }]
-  } else {
-    @swept
-  }
+  if @move.is_sweeping { @swept + [OperatingPoint { voltage: @voltage, power }] } else { @swept }
 }
 
 // Takes the power that was measured during this tick, and chooses the voltage for the next.
@@ -190,16 +129,13 @@ spec fn Tracker.swept_with(self, power: Power) -> [OperatingPoint] {
 pub inline fn Tracker.advance(edit self, power: Power) {
   claim @settings == old @settings and @tick == old @tick + 1
   claim @previous_voltage == old @voltage and @previous_power == power
-  claim if @move is not :sweep | :recheck {
-    -@settings.step <= @voltage - old @voltage <= @settings.step
-  }
+  claim if not @move.is_sweeping { -@settings.step <= @voltage - old @voltage <= @settings.step }
 
-  claim @swept
-    == if @tick % @settings.sweep_interval == 0 { [] } else { (old self).swept_with(power) }
+  claim @swept == if @phase == 0 { [] } else { (old self).swept_with(power) }
 
   // A sweep rechecks the voltage of the tick before it.
   claim @recheck_voltage
-    == if @tick % @settings.sweep_interval != 0 {
+    == if @phase != 0 {
       old @recheck_voltage
     } else if @settings.rechecks {
       old @voltage
@@ -209,7 +145,7 @@ pub inline fn Tracker.advance(edit self, power: Power) {
 
   // After a sweep it returns to the best voltage, a whole step a tick until it lands there.
   spec goal = (old self).sweep_best(power).voltage
-  claim if @move is not :sweep | :recheck {
+  claim if not @move.is_sweeping {
     (@move is :returning) == (old @move is :sweep | :recheck | :returning and old @voltage != goal)
   }
 
@@ -219,11 +155,13 @@ pub inline fn Tracker.advance(edit self, power: Power) {
   }
 
   best = @sweep_best(power)
-  (move, voltage) = @next_command(power, best.voltage)
-  @swept =
-    proof_only(if (@tick + 1) % @settings.sweep_interval == 0 { [] } else { @swept_with(power) })
+  phase = if @phase + 1 == @settings.sweep_interval { 0 } else { @phase + 1 }
+  recheck: Voltage? = if phase == 0 and @settings.rechecks { @voltage } else { @recheck_voltage }
+  (move, voltage) = @settings.sweep_command(phase, recheck) else @step_command(power, best.voltage)
+  @swept = proof_only(if phase == 0 { [] } else { @swept_with(power) })
   @tick += 1
-  if @tick % @settings.sweep_interval == 0 { @recheck_voltage = @settings.recheck_of(@voltage) }
+  @phase = phase
+  @recheck_voltage = recheck
   @move = move
   @previous_voltage = @voltage
   @voltage = voltage
@@ -238,7 +176,8 @@ pub fn Tracker.advanced(self, power: Power) -> Tracker? {
   next
 }
 
-fn Tracker.next_command(self, power: Power, best_voltage: Voltage) -> (Move, Voltage) {
+// The next command between sweeps: a step back to the sweep's best voltage, or one that tracks.
+fn Tracker.step_command(self, power: Power, best_voltage: Voltage) -> (Move, Voltage) {
   spec limits = @settings.limits
 
   // It moves the way that it says, by a whole step unless a limit is nearer.
@@ -246,19 +185,12 @@ fn Tracker.next_command(self, power: Power, best_voltage: Voltage) -> (Move, Vol
     :up => @voltage < result.1 == min(@voltage + @settings.step, limits.high)
     :down => @voltage > result.1 == max(@voltage - @settings.step, limits.low)
     :hold => limits.low == limits.high
-    :sweep | :recheck | :returning => true
+    :returning => true
+    :sweep | :recheck => false
   }
 
   // It never heads further past open circuit, but it does turn back at the lower limit.
   claim if result.0 is :up and power == 0 { @voltage == limits.low }
-
-  phase = (@tick + 1) % @settings.sweep_interval
-  if phase < @settings.grid_size() {
-    recheck = if phase == 0 { @settings.recheck_of(@voltage) } else { @recheck_voltage }
-    return @settings.grid_command(phase, recheck)
-  }
-
-  if @move is :sweep and @recheck_voltage is some(voltage) { return (:recheck, voltage) }
 
   reach = @settings.limits.around(@voltage, @settings.step)
   if not @move.is_tracking and @voltage != best_voltage {
@@ -288,66 +220,6 @@ pub proof fn its_moves_are_foreseen(tracker: Tracker, curve: PowerCurve, best_vo
   require tracker.previous_power == curve.power_at(tracker.previous_voltage)
 
   spec leg = Leg { from: tracker.previous_voltage, to: tracker.voltage }
-  spec command = tracker.next_command(curve.power_at(tracker.voltage), best_voltage)
-  claim command.0 is :sweep | :recheck or command.1 == curve.next_leg(leg, tracker.settings.step).to
-}
-
-spec fn is_on_grid(settings: Settings, voltage: Voltage) -> Bool {
-  settings.limits.low <= voltage <= settings.limits.high
-    and (voltage.units - settings.limits.low.units) % settings.grid_step.units == 0
-}
-
-// These show that keeping to the schedule, as every tracker and every run does, visits each grid
-// voltage exactly once in each interval.
-pub proof fn a_sweep_stays_on_the_grid(
-  settings: Settings,
-  tick: Int,
-  recheck: Voltage?,
-  voltage: Voltage,
-) {
-  require tick >= 0, settings.is_on_schedule(tick, recheck, :sweep, voltage)
-
-  claim is_on_grid(settings, voltage)
-}
-
-pub proof fn a_sweep_visits_no_voltage_twice(
-  settings: Settings,
-  recheck: Voltage?,
-  first: Int,
-  first_move: Move,
-  second: Int,
-  second_move: Move,
-  voltage: Voltage,
-) {
-  require 0 <= first < second, first_move is :sweep | :recheck, second_move is :sweep | :recheck
-  require settings.is_on_schedule(first, recheck, first_move, voltage)
-  require settings.is_on_schedule(second, recheck, second_move, voltage)
-
-  claim first / settings.sweep_interval != second / settings.sweep_interval
-}
-
-// For each grid voltage, every interval has a tick at which the tracker is sweeping there.
-pub proof fn a_sweep_misses_no_voltage(
-  settings: Settings,
-  wanted: Voltage,
-  tick: Int,
-  recheck: Voltage?,
-  move: Move,
-  voltage: Voltage,
-) {
-  require is_on_grid(settings, wanted), settings.is_on_schedule(tick, recheck, move, voltage)
-
-  spec position = (wanted.units - settings.limits.low.units) / settings.grid_step.units
-  spec phase = if wanted == recheck {
-    settings.grid_size() - 1
-  } else if recheck is some(saved) and is_on_grid(settings, saved) and saved < wanted {
-    position - 1
-  } else {
-    position
-  }
-
-  claim 0 <= phase < settings.grid_size()
-  claim if tick % settings.sweep_interval == phase {
-    move is :sweep | :recheck and voltage == wanted
-  }
+  spec command = tracker.step_command(curve.power_at(tracker.voltage), best_voltage)
+  claim command.1 == curve.next_leg(leg, tracker.settings.step).to
 }
