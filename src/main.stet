@@ -11,7 +11,7 @@ import ./tables
 // It uses no port, so what it writes can only depend on the options.
 fn run(options: Options, write: fn([u8]) fails io.Error) uses nothing {
   // Whatever is simulated is what the options describe.
-  claim before simulation.run(scenario, _, _) { options.describes(scenario) }
+  claim before simulation.Run.new(scenario, _) { options.describes(scenario) }
   claim before sizing.compare(scenario, _) { options.describes(scenario) }
   claim before Sky.new(weather) { options.describes_weather(weather) }
 

@@ -1,6 +1,7 @@
 // Energy, added up exactly over some of a run's ticks.
+import ./power_curve { OperatingPoint }
 import ./simulation { Sample }
-import ./units { Limits }
+import ./units { Limits, Power }
 
 // Milliwatts, summed over ticks of equal length.
 pub type Energy = i128
@@ -69,15 +70,15 @@ pub type LimitCost {
 
 pub fn LimitCost.new(limits: Limits) -> LimitCost { LimitCost { limits } }
 
-pub fn LimitCost.add(edit self, sample: Sample) {
-  claim @limits == old @limits and @within == old @within + sample.available.power.units
-  claim sample.unlimited is some(peak)
-    and @at_any_voltage == old @at_any_voltage + peak.power.units
-    and if peak.voltage < @limits.low { @above == old @above } else { @below == old @below }
+// Adds a tick, by its available power and its peak at any voltage.
+pub fn LimitCost.add(edit self, available: Power, peak: OperatingPoint) {
+  proved require available <= peak.power
+  claim @limits == old @limits and @within == old @within + available.units
+  claim @at_any_voltage == old @at_any_voltage + peak.power.units
+  claim if peak.voltage < @limits.low { @above == old @above } else { @below == old @below }
 
-  peak = sample.unlimited else panic("the run looks past the limits")
-  lost = peak.power.units - sample.available.power.units
+  lost = peak.power.units - available.units
   if peak.voltage < @limits.low { @below += lost } else { @above += lost }
-  @within += sample.available.power.units
+  @within += available.units
   @at_any_voltage += peak.power.units
 }

@@ -2,7 +2,7 @@
 import ./cell { Cell }
 import ./field { Field }
 import ./power_curve { PowerCurve }
-import ./simulation { Sample, Scenario }
+import ./simulation { Run, Sample, Scenario }
 import ./sky { Weather }
 import ./strings { Module }
 import ./tracker { Settings }
@@ -55,8 +55,8 @@ pub const short_run = Scenario {
 }
 
 pub fn samples_of(scenario: Scenario) -> List<Sample> {
-  var samples = List<Sample>()
-  simulation.run(scenario, looks_past_limits: false, sample => samples.push(sample))
+  var run = Run(scenario), samples = List<Sample>()
+  while not run.is_over() { samples.push(run.next_sample()) }
   samples
 }
 

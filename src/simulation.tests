@@ -4,6 +4,23 @@ import ./samples { curve_of, samples_of, short_run }
 import ./strings { Module }
 import ./units { Limits, Volts, Watts }
 
+// A tracker's samples on curves that a test has made up, in ticks of 100 ms.
+pub fn samples_on(
+  settings: Settings,
+  ticks: Size,
+  curve_at: fn(Int) -> PowerCurve,
+) -> List<Sample> {
+  var tracker = Tracker(settings), samples = List<Sample>()
+  for tick in 0..ticks {
+    sample =
+      Sample(Conditions { time: 100ms * tick, mean_light: 0.0, curve: curve_at(tick) }, tracker)
+    tracker.advance(sample.harvested)
+    samples.push(sample)
+  }
+
+  samples
+}
+
 fn under(weather: Weather) -> List<Sample> { samples_of(Scenario { ..short_run, weather }) }
 
 test "under a clear sky, the tracker settles within 1% of the peak" {
@@ -68,12 +85,7 @@ test "a shadow that stays traps the tracker, until the next sweep frees it" {
   limits = short_run.settings.limits
   sunny = combine(short_run.field.solve_strings([[1000.0, 1000.0, 1000.0, 1000.0]]), limits)
   shaded = combine(short_run.field.solve_strings([[1000.0, 1000.0, 200.0, 200.0]]), limits)
-  var tracker = Tracker(short_run.settings), samples = List<Sample>()
-  for tick in 0..200 {
-    samples.push(Sample(100ms * tick, 0.0, tracker, if tick < 50 { sunny } else { shaded }))
-    tracker.advance(samples[tick].harvested)
-  }
-
+  samples = samples_on(short_run.settings, 200, tick => if tick < 50 { sunny } else { shaded })
   shares = samples.map(sample => F64(sample.harvested) / F64(sample.available.power))
   expect samples[50..100].all(sample => sample.local_peak is not none)
   expect shares[50..100].all(share => share < 0.5)
@@ -107,18 +119,14 @@ test "in steady light, a tracker is marked just if the hill that it ends up on i
   grid_step: Tenths,
 ) {
   curve = curve_of(heights.map(height => Power(height)))
-  var tracker = Tracker(Settings {
+  settings = Settings {
     limits: curve.limits,
     step: Volts.units(step),
     grid_step: Volts.units(grid_step),
     sweep_interval: 1000,
-  })
-
-  var samples = List<Sample>()
-  for tick in 0..240 {
-    samples.push(Sample(100ms * tick, 0.0, tracker, curve))
-    tracker.advance(samples[tick].harvested)
   }
+
+  samples = samples_on(settings, 240, _ => curve)
 
   // By now its moves repeat. The steps may be cut short, or run from one limit to the other.
   best = samples[200..].min_by(sample => (-sample.harvested.units, sample.voltage.units))
@@ -140,20 +148,16 @@ test "in steady light, a climbing tracker already has the mark that it ends up w
   curve =
     curve_of(List.filled_by(size, at => { Watts.units(heights[at % heights.size] * 1000 + at) }))
 
-  var tracker = Tracker(Settings {
+  settings = Settings {
     limits: curve.limits,
     step: Volts.units(step),
     grid_step: Volts.units(step * steps_per_grid_step),
     sweep_interval: 1000,
-  })
-
-  var marks = List<OperatingPoint?>()
-  for tick in 0..120 {
-    sample = Sample(100ms * tick, 0.0, tracker, curve)
-    if sample.move.is_tracking { marks.push(sample.local_peak) }
-    tracker.advance(sample.harvested)
   }
 
+  marks = samples_on(settings, 120, _ => curve)
+    .filter(sample => sample.move.is_tracking)
+    .map(sample => sample.local_peak)
   expect marks.size > 30 and marks.all(mark => mark == marks[marks.size - 1])
 }
 

@@ -33,7 +33,7 @@ spec fn Offer.is_for(self, scenario: Scenario, sky: Sky, tick: Int) -> Bool {
 fn Offer.new(scenario: Scenario, sky: Sky, tick: Int) -> Offer {
   claim result.is_for(scenario, sky, tick)
 
-  curve = scenario.conditions(sky, tick, looks_past_limits: false).curve
+  curve = scenario.conditions(sky, tick, with_peak_at_any_voltage: false).curve
   available = curve.global_peak().power
   taken = curve.taken_by(Ratings { max_current: scenario.ratings.max_current })
   Offer { curve, available, within_current: taken.global_peak().power }

@@ -3,7 +3,7 @@
 import ./account
 import ./meter { Energy, LimitCost, Meter }
 import ./power_curve { OperatingPoint }
-import ./simulation { Sample, Scenario }
+import ./simulation { Run, Sample, Scenario }
 import ./sky { Sky }
 import ./tracker { Settings }
 import ./units { Watts }
@@ -86,14 +86,15 @@ pub fn summarize(scenario: Scenario, max_lines: Int) -> Summary {
     ticks_per_line: scenario.ticks.ceil_div(max_lines),
   }
 
-  simulation.run(scenario, looks_past_limits: true, sample => {
+  var run = Run(scenario, with_peak_at_any_voltage: true)
+  while not run.is_over() {
+    invariant summary.total.ticks == run.tracker.tick
     invariant summary.other_loss() >= 0
     invariant is_total_of(scenario, Sky(scenario.weather), summary.total)
     invariant summary.limit_cost.within == summary.total.available
 
-    prove account.adds(scenario, Sky(scenario.weather), summary.total.ticks, sample)
-    summary.add(sample)
-  })
+    summary.add(run.next_sample())
+  }
 
   summary
 }
@@ -106,7 +107,9 @@ fn Summary.add(edit self, sample: Sample) {
   claim @total.harvested == old @total.harvested + sample.harvested.units
   claim @total.clipped_by_power == old @total.clipped_by_power + sample.clipped.by_power.units
   claim @total.clipped_by_current == old @total.clipped_by_current + sample.clipped.by_current.units
-  claim @limit_cost.within == old @limit_cost.within + sample.available.power.units
+  claim if sample.peak_at_any_voltage is not none {
+    @limit_cost.within == old @limit_cost.within + sample.available.power.units
+  }
 
   // A tick's loss is counted once: in a sweep, in a stretch, or else as other loss.
   claim @other_loss() - (old self).other_loss()
@@ -120,7 +123,9 @@ fn Summary.add(edit self, sample: Sample) {
   if not sample.move.is_tracking { @add_to_sweep(sample) }
   if sample.local_peak is some(peak) { @add_to_stretch(sample, peak) }
   @was_on_local_peak = sample.local_peak is not none
-  @limit_cost.add(sample)
+
+  // `summarize` asks for this peak, and is proved to count every tick here.
+  if sample.peak_at_any_voltage is some(peak) { @limit_cost.add(sample.available.power, peak) }
   @total.add(sample)
 }
 

@@ -2,7 +2,7 @@
 import ./field
 import ./meter { percent, watt_hours }
 import ./ratings { PowerRating }
-import ./simulation { Sample, Scenario }
+import ./simulation { Run, Sample, Scenario }
 import ./sizing
 import ./strings { StringCurve }
 import ./units { Limits, seconds }
@@ -12,11 +12,8 @@ pub fn write_series<E>(scenario: Scenario, write: fn([u8]) fails E) {
   has_usable = scenario.ratings.has_any()
   write("time_s,light_w_m2,move,voltage_v,harvested_w,available_w,best_voltage_v,local_peak_v")
   write(if has_usable { ",usable_w\n" } else { "\n" })
-  simulation.run(
-    scenario,
-    looks_past_limits: false,
-    sample => write(series_row(sample, has_usable)),
-  )
+  var run = Run(scenario)
+  while not run.is_over() { write(series_row(run.next_sample(), has_usable)) }
 }
 
 fn series_row(sample: Sample, has_usable: Bool) -> Text {
