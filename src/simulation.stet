@@ -5,6 +5,7 @@ import parallel
 import ./account
 import ./cell { Irradiance }
 import ./field { Field, combine, is_peak_at_any_voltage, peak_at_any_voltage }
+import ./local_peak { local_peak_at }
 import ./power_curve { OperatingPoint, PowerCurve }
 import ./ratings { Clipped, Ratings }
 import ./sky { Elapsed, Sky, Weather }
@@ -72,8 +73,12 @@ pub fn Sample.new(
   claim result.usable == offered.taken_by(ratings).global_peak()
   claim if result.local_peak is some(peak) { offered.taken_by(ratings).is_peak(peak) }
   claim if tracker.move is :up | :down | :hold {
-    result.local_peak == offered.taken_by(ratings)
-      .local_peak_at(tracker.previous_voltage, tracker.voltage, tracker.settings.step)
+    result.local_peak == local_peak_at(
+      offered.taken_by(ratings),
+      tracker.previous_voltage,
+      tracker.voltage,
+      tracker.settings.step,
+    )
   }
 
   // Without ratings, it's the field's own curve, and needs no copy and no second search.
@@ -93,7 +98,7 @@ pub fn Sample.new(
     usable,
     clipped: ratings.clipped(available.power, usable.power),
     local_peak: if tracker.move.is_tracking {
-      taken.local_peak_at(tracker.previous_voltage, tracker.voltage, tracker.settings.step)
+      local_peak_at(taken, tracker.previous_voltage, tracker.voltage, tracker.settings.step)
     } else {
       none
     },

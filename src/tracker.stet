@@ -4,7 +4,8 @@
 // All that it knows of the field is the power at the voltage that it commanded.
 part schedule
 
-import ./power_curve { Leg, OperatingPoint, PowerCurve }
+import ./foresight { Leg, next_leg }
+import ./power_curve { OperatingPoint, PowerCurve }
 import ./units { Limits, Power, Voltage, VoltageStep, Volts }
 
 pub data Settings {
@@ -214,12 +215,12 @@ fn Tracker.should_go_up(self, power: Power) -> Bool {
   }
 }
 
-// In steady light, the moves that `PowerCurve.next_leg` foresees are the tracker's own.
+// In steady light, the moves that `next_leg` foresees are the tracker's own.
 pub proof fn its_moves_are_foreseen(tracker: Tracker, curve: PowerCurve, best_voltage: Voltage) {
   require curve.limits == tracker.settings.limits, tracker.move.is_tracking
   require tracker.previous_power == curve.power_at(tracker.previous_voltage)
 
   spec leg = Leg { from: tracker.previous_voltage, to: tracker.voltage }
   spec command = tracker.step_command(curve.power_at(tracker.voltage), best_voltage)
-  claim command.1 == curve.next_leg(leg, tracker.settings.step).to
+  claim command.1 == next_leg(curve, leg, tracker.settings.step).to
 }
