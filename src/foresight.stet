@@ -24,6 +24,94 @@ pub fn next_leg(curve: PowerCurve, leg: Leg, step: VoltageStep) -> Leg {
   Leg { from: leg.to, to: if goes_up { reach.high } else { reach.low } }
 }
 
+// The voltage that a tracker would come to circle if the light stayed as it is. It only measures
+// where it lands, so it misses any higher ground between its steps. A step that a limit cuts short
+// shifts all the later ones, so this follows the moves until they repeat.
+pub fn settle(curve: PowerCurve, start: Leg, step: VoltageStep) -> Voltage {
+  require curve.limits.has(start.from), curve.limits.has(start.to)
+  claim curve.limits.has(result) and ends_up_circling(curve, start, step, result)
+  claim if circles(curve, start.to, start.from, step) { result == start.to }
+  claim if circles(curve, start.from, start.to, step) { result == start.from }
+
+  best_of_lap(curve, proof_only(start), step, end_of_climb(curve, start, step))
+}
+
+// A tracker's latest step, and how many moves have been foreseen to get there.
+data Progress { leg: Leg, moves: Int }
+
+// Whether the tracker really gets there from `start`, and is still circling if it was then.
+spec fn Progress.follows(self, curve: PowerCurve, start: Leg, step: VoltageStep) -> Bool {
+  @moves > 0
+    and curve.limits.has(@leg.from)
+    and curve.limits.has(@leg.to)
+    and @leg == leg_after(curve, start, step, @moves)
+    and if circling_center(curve, start, step) is some(center) {
+      is_around(curve, center, @leg, step)
+    }
+}
+
+// Takes one step, and goes on for as long as every step gains power. This is only for speed: such
+// steps can't make a lap, so a long climb needs no search for one.
+fn end_of_climb(curve: PowerCurve, start: Leg, step: VoltageStep) -> Progress {
+  require curve.limits.has(start.from), curve.limits.has(start.to)
+  claim result.follows(curve, start, step)
+
+  var now = Progress { leg: next_leg(curve, start, step), moves: 1 }
+  if curve.power_at(now.leg.to) <= curve.power_at(now.leg.from) { return now }
+
+  is_going_up = now.leg.to > now.leg.from
+  loop {
+    invariant now.follows(curve, start, step)
+    invariant curve.power_at(now.leg.to) > curve.power_at(now.leg.from)
+    invariant is_going_up == (now.leg.to > now.leg.from)
+
+    reach = curve.limits.around(now.leg.to, step)
+    next = if is_going_up { reach.high } else { reach.low }
+    if curve.power_at(next) <= curve.power_at(now.leg.to) { return now }
+    now = Progress { leg: Leg { from: now.leg.to, to: next }, moves: now.moves + 1 }
+  }
+}
+
+// The best voltage of the lap that the tracker comes to repeat. This is Brent's method: it marks a
+// step and waits for that to come round again. If that takes too long, it marks the latest step,
+// and waits twice as long.
+fn best_of_lap(
+  curve: PowerCurve,
+  start: ProofOnly<Leg>,
+  step: VoltageStep,
+  from: Progress,
+) -> Voltage {
+  proved require from.follows(curve, start, step)
+  claim curve.limits.has(result) and ends_up_circling(curve, start, step, result)
+  claim if circling_center(curve, start, step) is some(center) { result == center }
+
+  var now = from, mark = from, longest_wait = 1
+  var best = from.leg.to  // since the mark
+  loop {
+    invariant now.follows(curve, start, step) and mark.follows(curve, start, step)
+    invariant mark.moves <= now.moves
+    invariant is_best_between(curve, start, step, mark.moves, now.moves + 1, best)
+    invariant is_as_good(curve, best, now.leg.to) and is_as_good(curve, best, mark.leg.to)
+    invariant if circling_center(curve, start, step) is some(center) {
+      best == center or circles(curve, center, best, step)
+    }
+
+    now = Progress { leg: next_leg(curve, now.leg, step), moves: now.moves + 1 }
+    prove now.leg == leg_after(curve, start, step, now.moves)
+    if now.leg == mark.leg { return best }
+
+    voltage = now.leg.to
+    if now.moves - mark.moves == longest_wait {
+      longest_wait *= 2
+      mark = now
+      best = voltage
+    } else if curve.power_at(voltage) > curve.power_at(best)
+        or (curve.power_at(voltage) == curve.power_at(best) and voltage < best) {
+      best = voltage
+    }
+  }
+}
+
 // The tracker's latest step, once it has made this many more moves in steady light.
 spec fn leg_after(curve: PowerCurve, start: Leg, step: VoltageStep, moves: Int) -> Leg {
   decreases moves
@@ -77,67 +165,10 @@ pub spec fn ends_up_circling(
   }
 }
 
-// The voltage that a tracker would come to circle if the light stayed as it is. It only measures
-// where it lands, so it misses any higher ground between its steps. A step that a limit cuts short
-// shifts all the later ones, so this follows the moves until they repeat, by Brent's method.
-pub fn settle(curve: PowerCurve, start: Leg, step: VoltageStep) -> Voltage {
-  require curve.limits.has(start.from), curve.limits.has(start.to)
-  claim curve.limits.has(result) and ends_up_circling(curve, start, step, result)
-  claim if circles(curve, start.to, start.from, step) { result == start.to }
-  claim if circles(curve, start.from, start.to, step) { result == start.from }
-
-  spec center = if curve.power_at(start.to) > curve.power_at(start.from) {
-    start.to
-  } else {
-    start.from
-  }
-
-  spec is_circling = is_around(curve, center, start, step)
-
-  // Steps that all gain can't make a lap, so a long climb needs no search for one.
-  var leg = next_leg(curve, start, step), moves = 1
-  is_going_up = leg.to > leg.from
-  if curve.power_at(leg.to) > curve.power_at(leg.from) {
-    loop {
-      invariant moves > 0 and leg == leg_after(curve, start, step, moves)
-      invariant curve.power_at(leg.to) > curve.power_at(leg.from)
-        and is_going_up == (leg.to > leg.from)
-      invariant if is_circling { is_around(curve, center, leg, step) }
-
-      reach = curve.limits.around(leg.to, step)
-      next = if is_going_up { reach.high } else { reach.low }
-      if curve.power_at(next) <= curve.power_at(leg.to) { break }
-      leg = Leg { from: leg.to, to: next }
-      moves += 1
-    }
-  }
-
-  var lap_start = leg, first = moves, best = leg.to, longest_lap = 1
-  loop {
-    invariant 0 <= first <= moves
-    invariant leg == leg_after(curve, start, step, moves)
-      and lap_start == leg_after(curve, start, step, first)
-    invariant is_best_between(curve, start, step, first, moves + 1, best)
-    invariant is_as_good(curve, best, leg.to) and is_as_good(curve, best, lap_start.to)
-    invariant if is_circling {
-      is_around(curve, center, leg, step) and (best == center or circles(curve, center, best, step))
-    }
-
-    leg = next_leg(curve, leg, step)
-    moves += 1
-    prove leg == leg_after(curve, start, step, moves)
-    if leg == lap_start { return best }
-
-    if moves - first == longest_lap {
-      longest_lap *= 2
-      lap_start = leg
-      first = moves
-      best = leg.to
-    } else if curve.power_at(leg.to) > curve.power_at(best)
-        or (curve.power_at(leg.to) == curve.power_at(best) and leg.to < best) {
-      best = leg.to
-    }
-  }
+// The voltage that the tracker is already circling, if there is one.
+spec fn circling_center(curve: PowerCurve, leg: Leg, step: VoltageStep) -> Voltage? {
+  if circles(curve, leg.to, leg.from, step) { return leg.to }
+  if circles(curve, leg.from, leg.to, step) { leg.from } else { none }
 }
 
 // Whether the step is to or from `center`, and is part of circling it.
