@@ -19,13 +19,18 @@ pub type Meter {
 
 pub fn Meter.new() -> Meter { Meter {} }
 
+// Whether it has all that `before` had, and that tick too.
+pub spec fn Meter.is_sum_of(self, before: Meter, sample: Sample) -> Bool {
+  @ticks == before.ticks + 1
+    and @tracked_ticks == before.tracked_ticks + (if sample.move.is_tracking { 1 } else { 0 })
+    and @available == before.available + sample.available.power.units
+    and @harvested == before.harvested + sample.harvested.units
+    and @clipped_by_power == before.clipped_by_power + sample.clipped.by_power.units
+    and @clipped_by_current == before.clipped_by_current + sample.clipped.by_current.units
+}
+
 pub fn Meter.add(edit self, sample: Sample) {
-  claim @ticks == old @ticks + 1
-  claim @tracked_ticks == old @tracked_ticks + if sample.move.is_tracking { 1 } else { 0 }
-  claim @available == old @available + sample.available.power.units
-  claim @harvested == old @harvested + sample.harvested.units
-  claim @clipped_by_power == old @clipped_by_power + sample.clipped.by_power.units
-  claim @clipped_by_current == old @clipped_by_current + sample.clipped.by_current.units
+  claim @is_sum_of(old self, sample)
 
   @ticks += 1
   if sample.move.is_tracking { @tracked_ticks += 1 }

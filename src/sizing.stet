@@ -39,7 +39,8 @@ fn Offer.new(scenario: Scenario, sky: Sky, tick: Int) -> Offer {
   Offer { curve, available, within_current: taken.global_peak().power }
 }
 
-// One inverter's run.
+// One inverter's run. It keeps just the sums that `size` prints, and not a `Meter`, which made a
+// long list of ratings about 20% slower. Both are proved to match the plain account.
 pub type Trial {
   pub readonly max_power: PowerRating,
   pub readonly available: Energy = 0,
@@ -72,6 +73,9 @@ fn Trial.add(edit self, max_current: CurrentRating?, offer: Offer) {
 
   ratings = Ratings { max_power: @max_power, max_current }
   harvested = ratings.intake(@tracker.voltage, offer.curve.power_at(@tracker.voltage))
+
+  // The power rating cuts every voltage down to the same level, so it cuts their peak down to that
+  // level too. That saves a search of the curve for each rating.
   usable = min(offer.within_current, Watts(@max_power))
   @available += offer.available.units
   @harvested += harvested.units

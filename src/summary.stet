@@ -100,13 +100,7 @@ pub fn summarize(scenario: Scenario, max_lines: Int) -> Summary {
 }
 
 fn Summary.add(edit self, sample: Sample) {
-  claim @total.ticks == old @total.ticks + 1
-  claim @total.tracked_ticks
-    == old @total.tracked_ticks + if sample.move.is_tracking { 1 } else { 0 }
-  claim @total.available == old @total.available + sample.available.power.units
-  claim @total.harvested == old @total.harvested + sample.harvested.units
-  claim @total.clipped_by_power == old @total.clipped_by_power + sample.clipped.by_power.units
-  claim @total.clipped_by_current == old @total.clipped_by_current + sample.clipped.by_current.units
+  claim @total.is_sum_of(old @total, sample)
   claim if sample.peak_at_any_voltage is not none {
     @limit_cost.within == old @limit_cost.within + sample.available.power.units
   }
