@@ -26,7 +26,7 @@ pub fn text(scenario: Scenario, min_stretch: Duration) -> Text {
   [
     report.timeline(),
     report.sweeps(),
-    report.stretches(min_stretch),
+    report.local_peaks(min_stretch),
     report.totals(),
     report.limit_cost(),
   ].join("\n")
@@ -86,7 +86,7 @@ fn Report.sweeps(self) -> Text {
   }
 
   var text = "Sweeps, each with its return to the best voltage\n" + number_table(rows)
-  filled = @summary.sweeps.count(sweep => sweep.meter.ticks == @scenario.settings.sweep_interval)
+  filled = @summary.sweeps_leaving_no_time()
   if filled > 0 {
     text += "Sweeps that left no time to track: {filled} of {@summary.sweeps.size}\n"
       + "Try a longer --sweep-interval, a shorter --tick or a larger --step.\n"
@@ -95,16 +95,18 @@ fn Report.sweeps(self) -> Text {
   text
 }
 
-fn Report.stretches(self, min_stretch: Duration) -> Text {
+fn Report.local_peaks(self, min_stretch: Duration) -> Text {
   // A tracker is only cleared by a run in which it could have got stuck.
   claim (result == never_stuck) == (@summary.stretches.is_empty() and tracked_ticks(@scenario) != 0)
 
-  if @summary.total.tracked_ticks == 0 {
-    return "The tracker never got to track, so this run can't show a local peak.\n"
+  match @summary.verdict() {
+    :never_tracked => "The tracker never got to track, so this run can't show a local peak.\n"
+    :never_stuck => never_stuck
+    :got_stuck => @stretches(min_stretch)
   }
+}
 
-  if @summary.stretches.is_empty() { return never_stuck }
-
+fn Report.stretches(self, min_stretch: Duration) -> Text {
   listed = @summary.stretches.filter(stretch => @length(stretch.meter) >= min_stretch)
   var rows: List<List<Text>> = [
     ["From s", "For s", "Local V", "Local W", "Global V", "Global W", "Lost Wh"],

@@ -62,6 +62,19 @@ pub fn Summary.losses(self) -> Losses {
   Losses { in_sweeps, on_local_peaks, other: @total.lost() - in_sweeps - on_local_peaks }
 }
 
+// How many sweeps, with their returns, took a whole interval.
+pub fn Summary.sweeps_leaving_no_time(self) -> Int {
+  @sweeps.count(sweep => sweep.meter.ticks == @settings.sweep_interval)
+}
+
+// What a run shows about local peaks.
+pub type Verdict = never_tracked | never_stuck | got_stuck
+
+pub fn Summary.verdict(self) -> Verdict {
+  if @total.tracked_ticks == 0 { return :never_tracked }
+  if @stretches.is_empty() { :never_stuck } else { :got_stuck }
+}
+
 // Whether the meter has the figures of the plain account, for as many ticks as it has counted.
 spec fn is_total_of(scenario: Scenario, sky: Sky, meter: Meter) -> Bool {
   account.of(scenario, sky, meter.ticks) is some(plain)
