@@ -1,7 +1,20 @@
 // Runs the real main on a simulated machine. Each command's tests are in commands/.
-import server/scenarios { start_command }
+import server/scenarios { CommandResult, run_command, start_command }
 
-pub fn with_tool(scene: fn()) { scenarios.run(main, autostart: false, scene) }
+fn with_tool(scene: fn()) { scenarios.run(main, autostart: false, scene) }
+
+pub fn shadesim(command: Str) -> CommandResult {
+  var ending = CommandResult {}
+  with_tool(() => { ending = run_command(command) })
+  ending
+}
+
+// What a command prints, which has to succeed with nothing on standard error.
+pub fn printed_by(command: Str) -> Text {
+  ending = shadesim(command)
+  expect ending.exit_code == 0 and ending.stderr == ""
+  ending.stdout
+}
 
 const golden = embed "golden/"
 

@@ -43,7 +43,7 @@ test "each sweep is listed with the voltage that the tracker returned to" {
   }
 }
 
-test "a recheck is part of its sweep and marks its line, but isn't a visit to the grid" {
+test "a recheck off the grid is part of its sweep and marks its line, but isn't a visit" {
   scenario = Scenario {
     ..short_run,
     weather: Weather { ..short_run.weather, cloud_cover: 0.0 },

@@ -1,79 +1,60 @@
-import server/scenarios { CommandResult, run_command }
-import /src/main { golden_text, with_tool }
+import server/scenarios
+import /src/main { golden_text, printed_by }
 import /src/sky { Sky }
 import ./output { csv_rows, number }
 import ./runs { amp_tolerance, unusual_currents, unusual_lights, unusual_run, unusual_weather }
 
 test "curve prints each string's current and the field's power" with scenarios {
-  with_tool(() => {
-    expect run_command("curve --rows 2 --cloud-cover 0 --min-voltage 600 --max-voltage 600.1")
-      == CommandResult {
-        stdout: """
-          voltage_v,power_w,string_1_a,string_2_a
-          600.0,10328.630,8.6072,8.6072
-          600.1,10329.176,8.6062,8.6062
+  expect printed_by("curve --rows 2 --cloud-cover 0 --min-voltage 600 --max-voltage 600.1") == """
+      voltage_v,power_w,string_1_a,string_2_a
+      600.0,10328.630,8.6072,8.6072
+      600.1,10329.176,8.6062,8.6062
 
-          """,
-      }
-  })
+      """
 }
 
 test "curve shows two strings in different shade" with scenarios {
-  with_tool(() => {
-    expect run_command(
-      "curve --at 80s --rows 2 --module-pitch 1.5 --min-voltage 427.4 --max-voltage 427.8"
-    ) == CommandResult { stdout: golden_text("shaded_curve.csv") }
-  })
+  expect printed_by(
+    "curve --at 80s --rows 2 --module-pitch 1.5 --min-voltage 427.4 --max-voltage 427.8"
+  ) == golden_text("shaded_curve.csv")
 }
 
 test "curve prints the model's current for each string, at the chosen time" with scenarios {
-  with_tool(() => {
-    (option, time) = each(("", 0s), ("--at 7500ms", 7500ms))
-    lights = unusual_lights(Sky(unusual_weather), time)
-    rows = csv_rows(run_command("curve {unusual_run} {option}").stdout)
-    expect rows.size == 731
-    for at in 0..rows.size by 73 {
-      row = rows[at].map(cell => number(cell))
-      volts = 12.0 + F64(at) / 10.0
-      currents = unusual_currents(lights, volts)
-      expect row.size == 5 and row[0].is_near(volts, 1e-9)
-      expect row[1].is_near(volts * currents.sum(), volts * 3.0 * amp_tolerance)
-      for string, current in currents { expect row[2 + string].is_near(current, amp_tolerance) }
-    }
-  })
+  (option, time) = each(("", 0s), ("--at 7500ms", 7500ms))
+  lights = unusual_lights(Sky(unusual_weather), time)
+  rows = csv_rows(printed_by("curve {unusual_run} {option}"))
+  expect rows.size == 731
+  for at in 0..rows.size by 73 {
+    row = rows[at].map(cell => number(cell))
+    volts = 12.0 + F64(at) / 10.0
+    currents = unusual_currents(lights, volts)
+    expect row.size == 5 and row[0].is_near(volts, 1e-9)
+    expect row[1].is_near(volts * currents.sum(), volts * 3.0 * amp_tolerance)
+    for string, current in currents { expect row[2 + string].is_near(current, amp_tolerance) }
+  }
 }
 
 test "curve falls to nothing at open circuit, whatever the ratings and the sweeps" with scenarios {
-  with_tool(() => {
-    expect run_command(
-      "curve --cloud-cover 0 --rows 1 --min-voltage 755.7 --max-voltage 756.1 --max-power 1 "
-        + "--max-current 0.1 --recheck --sweep-interval 250ms"
-    )
-      == CommandResult {
-        stdout: """
-          voltage_v,power_w,string_1_a
-          755.7,17.683,0.0234
-          755.8,9.747,0.0129
-          755.9,1.808,0.0024
-          756.0,0.000,0.0000
-          756.1,0.000,0.0000
+  expect printed_by(
+    "curve --cloud-cover 0 --rows 1 --min-voltage 755.7 --max-voltage 756.1 --max-power 1 "
+      + "--max-current 0.1 --recheck --sweep-interval 250ms"
+  ) == """
+      voltage_v,power_w,string_1_a
+      755.7,17.683,0.0234
+      755.8,9.747,0.0129
+      755.9,1.808,0.0024
+      756.0,0.000,0.0000
+      756.1,0.000,0.0000
 
-          """,
-      }
-  })
+      """
 }
 
 test "curve ignores the ratings" with scenarios {
-  with_tool(() => {
-    expect run_command("curve {unusual_run} --max-power 1 --max-current 0.1")
-      == run_command("curve {unusual_run}")
-  })
+  expect printed_by("curve {unusual_run} --max-power 1 --max-current 0.1")
+    == printed_by("curve {unusual_run}")
 }
 
 test "curve ignores --recheck" with scenarios {
-  with_tool(() => {
-    command = "curve --min-voltage 600 --max-voltage 601 --sweep-interval 200ms"
-    plain = run_command(command)
-    expect plain.exit_code == 0 and run_command("{command} --recheck") == plain
-  })
+  command = "curve --min-voltage 600 --max-voltage 601 --sweep-interval 200ms"
+  expect printed_by("{command} --recheck") == printed_by(command)
 }

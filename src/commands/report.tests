@@ -1,161 +1,133 @@
-import server/scenarios { CommandResult, run_command }
-import /src/main { golden_text, with_tool }
+import server/scenarios
+import /src/main { golden_text, printed_by }
 import ./output { csv_rows, number, report_part }
 import ./runs { rated_run, rechecked_run, stuck_run, two_hills, unusual_run }
 
 test "report shows the tracker sitting on a local peak" with scenarios {
-  with_tool(() => {
-    expect run_command("report {stuck_run}") == CommandResult { stdout: golden_text("stuck.txt") }
-  })
+  expect printed_by("report {stuck_run}") == golden_text("stuck.txt")
 }
 
 test "report ends with the cost of the limits" with scenarios {
-  with_tool(() => {
-    (name, options) = each(
-      ("long_strings.txt", "--modules 30 --cloud-cover 0 --tick 1s --grid-step 250 --duration 6s"),
-      ("short_strings.txt", "--modules 6 --cloud-cover 0 --tick 1s --grid-step 250 --duration 6s"),
-      ("clear_sky.txt", "--cloud-cover 0 --tick 1s --grid-step 180 --duration 6s"),
-      (
-        "narrow_limits.txt",
-        "--min-voltage 580 --max-voltage 620 --tick 10s --sweep-interval 120s --duration 120s",
-      ),
-      (
-        "equal_limits.txt",
-        "--cloud-cover 0 --min-voltage 650 --max-voltage 650 --tick 1s --duration 3s",
-      ),
-      ("dark.txt", "--sunlight 0 --tick 1s --grid-step 250 --duration 6s"),
-      (
-        "past_ceiling.txt",
-        "--rows 1 --modules 400 --cloud-cover 0 --tick 1s --grid-step 250 --duration 2s",
-      ),
-    )
-    expect run_command("report {options}") == CommandResult { stdout: golden_text(name) }
-  })
+  (name, options) = each(
+    ("long_strings.txt", "--modules 30 --cloud-cover 0 --tick 1s --grid-step 250 --duration 6s"),
+    ("short_strings.txt", "--modules 6 --cloud-cover 0 --tick 1s --grid-step 250 --duration 6s"),
+    ("clear_sky.txt", "--cloud-cover 0 --tick 1s --grid-step 180 --duration 6s"),
+    (
+      "narrow_limits.txt",
+      "--min-voltage 580 --max-voltage 620 --tick 10s --sweep-interval 120s --duration 120s",
+    ),
+    (
+      "equal_limits.txt",
+      "--cloud-cover 0 --min-voltage 650 --max-voltage 650 --tick 1s --duration 3s",
+    ),
+    ("dark.txt", "--sunlight 0 --tick 1s --grid-step 250 --duration 6s"),
+    (
+      "past_ceiling.txt",
+      "--rows 1 --modules 400 --cloud-cover 0 --tick 1s --grid-step 250 --duration 2s",
+    ),
+  )
+  expect printed_by("report {options}") == golden_text(name)
 }
 
 test "report gives no percentages of nothing" with scenarios {
-  with_tool(() => {
-    text = run_command("report --sunlight 0 --duration 100ms").stdout
-    expect text.contains("The tracker never got to track, so this run can't show a local peak.")
-    expect text.contains("Harvested               0.000 Wh\n")
-  })
+  text = printed_by("report --sunlight 0 --duration 100ms")
+  expect text.contains("The tracker never got to track, so this run can't show a local peak.")
+  expect text.contains("Harvested               0.000 Wh\n")
 }
 
 test "report leaves fractions out of its times if the tick has none" with scenarios {
-  with_tool(() => {
-    expect run_command("report --sunlight 0 --tick 1s --duration 2s").stdout
-      .contains("Energy over 2 s\n")
-  })
+  expect printed_by("report --sunlight 0 --tick 1s --duration 2s").contains("Energy over 2 s\n")
 }
 
 // In the second run, two returns land on their interval's last tick, and the third is cut short.
 test "report says which sweeps left no time to track, and if the tracker never got to"
     with scenarios {
-  with_tool(() => {
-    (name, options) = each(
-      ("never_tracked.txt", "--tick 2s --duration 120s"),
-      (
-        "no_tick_to_spare.txt",
-        "--cloud-cover 0 --min-voltage 500 --max-voltage 700 --grid-step 100 --step 40 "
-          + "--tick 1s --sweep-interval 6s --duration 17s",
-      ),
-      (
-        "one_long_return.txt",
-        "--seed 5 --grid-step 100 --step 20 --tick 2s --sweep-interval 30s --duration 120s",
-      ),
-    )
-    expect run_command("report --sunlight 950 {options}")
-      == CommandResult { stdout: golden_text(name) }
-  })
+  (name, options) = each(
+    ("never_tracked.txt", "--tick 2s --duration 120s"),
+    (
+      "no_tick_to_spare.txt",
+      "--cloud-cover 0 --min-voltage 500 --max-voltage 700 --grid-step 100 --step 40 "
+        + "--tick 1s --sweep-interval 6s --duration 17s",
+    ),
+    (
+      "one_long_return.txt",
+      "--seed 5 --grid-step 100 --step 20 --tick 2s --sweep-interval 30s --duration 120s",
+    ),
+  )
+  expect printed_by("report --sunlight 950 {options}") == golden_text(name)
 }
 
 test "report lists a stretch that lasts just --min-stretch, and counts the shorter ones"
     with scenarios {
-  with_tool(() => {
-    expect run_command(
-      "report --min-stretch 6s --sunlight 950 --seed 2 --rows 2 --min-voltage 300 "
-        + "--max-voltage 700 --grid-step 100 --step 25 --tick 2s --sweep-interval 80s "
-        + "--duration 160s"
-    ) == CommandResult { stdout: golden_text("min_stretch.txt") }
-  })
+  expect printed_by(
+    "report --min-stretch 6s --sunlight 950 --seed 2 --rows 2 --min-voltage 300 "
+      + "--max-voltage 700 --grid-step 100 --step 25 --tick 2s --sweep-interval 80s "
+      + "--duration 160s"
+  ) == golden_text("min_stretch.txt")
 }
 
 test "report counts the stretches that are too short to list" with scenarios {
-  with_tool(() => {
-    expect run_command("report {stuck_run} --min-stretch 15s").stdout
-      .contains("differed most\nNot listed: 1 stretch shorter than 15s\n")
-  })
+  expect printed_by("report {stuck_run} --min-stretch 15s")
+    .contains("differed most\nNot listed: 1 stretch shorter than 15s\n")
 }
 
 // At a few milliamperes, a step of 0.1 V often leaves the rounded power as it was.
 test "a small module under a clear sky has no local peak" with scenarios {
-  with_tool(() => {
-    report = run_command(
-      "report --cloud-cover 0 --rows 1 --modules 1 --cells 12 --photocurrent 0.005 "
-        + "--shunt-resistance 20000 --min-voltage 0 --max-voltage 8 --step 0.1 --grid-step 3 "
-        + "--duration 10s"
-    )
-    expect report.stdout.contains("The tracker never sat on a local peak.")
-  })
+  report = printed_by(
+    "report --cloud-cover 0 --rows 1 --modules 1 --cells 12 --photocurrent 0.005 "
+      + "--shunt-resistance 20000 --min-voltage 0 --max-voltage 8 --step 0.1 --grid-step 3 "
+      + "--duration 10s"
+  )
+  expect report.contains("The tracker never sat on a local peak.")
 }
 
 // The shadows stand still, and the tracker circles a local peak from its return to the end. In the
 // first run there's higher ground within a step of the peak, but not where the tracker steps. In
 // the second there's some within a step of one of the three voltages that it visits.
 test "a tracker that's stuck beside higher ground is on its local peak all along" with scenarios {
-  with_tool(() => {
-    (options, expected) = each(
-      ("--seed 2287 --cloud-edge 2 --step 20", ["2.6", "12.4", "348.6"]),
-      ("--seed 141 --cloud-size 50", ["10.6", "4.4", "347.2"]),
-    )
-    report = run_command("report --wind-speed 0 --grid-step 100 --duration 15s {options}").stdout
-    expect report_part(report, 2).map(words => words[..3].join(" "))
-      == ["From s For", expected.join(" ")]
-  })
+  (options, expected) = each(
+    ("--seed 2287 --cloud-edge 2 --step 20", ["2.6", "12.4", "348.6"]),
+    ("--seed 141 --cloud-size 50", ["10.6", "4.4", "347.2"]),
+  )
+  report = printed_by("report --wind-speed 0 --grid-step 100 --duration 15s {options}")
+  expect report_part(report, 2).map(words => words[..3].join(" "))
+    == ["From s For", expected.join(" ")]
 }
 
 test "report and series show what the ratings clip" with scenarios {
-  with_tool(() => {
-    (name, command) = each(
-      ("both_ratings.txt", "report --max-power 19000 {rated_run}"),
-      ("under_the_rating.txt", "report --max-power 1300 {two_hills} --tick 1s --duration 6s"),
-      ("clipped_hill.csv", "series --max-power 1150 {two_hills} --duration 800ms"),
-      (
-        "current_rating.csv",
-        "series --max-current 20 --cloud-cover 0 --min-voltage 600 --grid-step 90 --step 10 "
-          + "--duration 700ms",
-      ),
-    )
-    expect run_command(command) == CommandResult { stdout: golden_text(name) }
-  })
+  (name, command) = each(
+    ("both_ratings.txt", "report --max-power 19000 {rated_run}"),
+    ("under_the_rating.txt", "report --max-power 1300 {two_hills} --tick 1s --duration 6s"),
+    ("clipped_hill.csv", "series --max-power 1150 {two_hills} --duration 800ms"),
+    (
+      "current_rating.csv",
+      "series --max-current 20 --cloud-cover 0 --min-voltage 600 --grid-step 90 --step 10 "
+        + "--duration 700ms",
+    ),
+  )
+  expect printed_by(command) == golden_text(name)
 }
 
 test "a rating that's never reached only adds two lines of zeros to a report" with scenarios {
-  with_tool(() => {
-    rating = each("--max-power 1000000000", "--max-current 1000000")
-    lines = run_command("report {stuck_run} {rating}").stdout.lines().map(line => "{line}")
-    expect lines.filter(line => not line.starts_with("Clipped"))
-      == golden_text("stuck.txt").lines().map(line => "{line}")
-    expect report_part(lines.join("\n"), 3)[2..4].map(words => words.join(" "))
-      == ["Clipped by power 0.000 Wh 0.00%", "Clipped by current 0.000 Wh 0.00%"]
-  })
+  rating = each("--max-power 1000000000", "--max-current 1000000")
+  lines = printed_by("report {stuck_run} {rating}").lines().map(line => "{line}")
+  expect lines.filter(line => not line.starts_with("Clipped"))
+    == golden_text("stuck.txt").lines().map(line => "{line}")
+  expect report_part(lines.join("\n"), 3)[2..4].map(words => words.join(" "))
+    == ["Clipped by power 0.000 Wh 0.00%", "Clipped by current 0.000 Wh 0.00%"]
 }
 
-test "report counts a recheck in every column of its sweep but Visited" with scenarios {
-  with_tool(() => {
-    expect run_command("report {rechecked_run}")
-      == CommandResult { stdout: golden_text("rechecks.txt") }
-  })
+test "report counts a recheck that's off the grid in every column of its sweep but Visited"
+    with scenarios {
+  expect printed_by("report {rechecked_run}") == golden_text("rechecks.txt")
 }
 
 // The run ends just before the third sweep's saved voltage.
 test "report counts a saved voltage in Visited once it has been visited" with scenarios {
-  with_tool(() => {
-    expect run_command(
-      "report --recheck --sunlight 950 --cloud-cover 0 --min-voltage 510 --max-voltage 710 "
-        + "--grid-step 50 --step 50 --tick 1s --sweep-interval 9s --duration 22s"
-    ) == CommandResult { stdout: golden_text("saved_for_last.txt") }
-  })
+  expect printed_by(
+    "report --recheck --sunlight 950 --cloud-cover 0 --min-voltage 510 --max-voltage 710 "
+      + "--grid-step 50 --step 50 --tick 1s --sweep-interval 9s --duration 22s"
+  ) == golden_text("saved_for_last.txt")
 }
 
 // The rest compare each part of a report with the series of the same run.
@@ -164,7 +136,7 @@ test "report counts a saved voltage in Visited once it has been visited" with sc
 data Tick { time: Text, move: Text, volts: Text, harvested: F64, available: F64, peak: Text }
 
 fn unusual_ticks() -> List<Tick> {
-  csv_rows(run_command("series {unusual_run}").stdout).map(row => Tick {
+  csv_rows(printed_by("series {unusual_run}")).map(row => Tick {
     time: number(row[0]).to_fixed(2),
     move: row[2],
     volts: row[3],
@@ -183,83 +155,71 @@ fn lost_text(ticks: [Tick]) -> Text {
 }
 
 test "report's timeline has the series' mean powers and events" with scenarios {
-  with_tool(() => {
-    lines = report_part(run_command("report {unusual_run}").stdout, 0)[1..]
-    periods = unusual_ticks().chunks(3).list()
-    expect lines.size == periods.size
-    expect lines.any(words => words[4..] == ["sweep,", "local", "peak"])
-    for at, period in periods {
-      words = lines[at]
-      size = F64(period.size)
-      expect words[0] == period[0].time
-      expect number(words[1]).is_near(period.sum(tick => tick.available) / size, 0.05)
-      expect number(words[2]).is_near(period.sum(tick => tick.harvested) / size, 0.05)
-      expect words.any(word => word.starts_with("sweep"))
-        == period.any(tick => tick.move == "sweep")
-      expect words.has("peak") == period.any(tick => tick.peak != "")
-    }
-  })
+  lines = report_part(printed_by("report {unusual_run}"), 0)[1..]
+  periods = unusual_ticks().chunks(3).list()
+  expect lines.size == periods.size
+  expect lines.any(words => words[4..] == ["sweep,", "local", "peak"])
+  for at, period in periods {
+    words = lines[at]
+    size = F64(period.size)
+    expect words[0] == period[0].time
+    expect number(words[1]).is_near(period.sum(tick => tick.available) / size, 0.05)
+    expect number(words[2]).is_near(period.sum(tick => tick.harvested) / size, 0.05)
+    expect words.any(word => word.starts_with("sweep")) == period.any(tick => tick.move == "sweep")
+    expect words.has("peak") == period.any(tick => tick.peak != "")
+  }
 }
 
 test "a timeline line is clipped just if one of its ticks is" with scenarios {
-  with_tool(() => {
-    options = "{unusual_run} --max-power 600"
-    periods = csv_rows(run_command("series {options}").stdout).chunks(3).list()
-    counts = periods.map(rows => rows.count(row => row[8] != row[5]))
-    expect counts.has(0) and counts.any(count => 0 < count < 3)
-    expect report_part(run_command("report {options}").stdout, 0)[1..]
-        .map(words => words[words.size - 1] == "clipped")
-      == counts.map(count => count > 0)
-  })
+  options = "{unusual_run} --max-power 600"
+  periods = csv_rows(printed_by("series {options}")).chunks(3).list()
+  counts = periods.map(rows => rows.count(row => row[8] != row[5]))
+  expect counts.has(0) and counts.any(count => 0 < count < 3)
+  expect report_part(printed_by("report {options}"), 0)[1..]
+      .map(words => words[words.size - 1] == "clipped")
+    == counts.map(count => count > 0)
 }
 
 test "report lists the series' sweeps, and how far the last one got" with scenarios {
-  with_tool(() => {
-    report = run_command("report {unusual_run.replace("--duration 25s", "--duration 21s")}").stdout
-    lines = report_part(report, 1)[1..]
-    expect lines.map(words => words[2]) == ["9/9", "9/9", "4/9"]
-    for at, cycle in unusual_ticks()[..84].chunks(40).list() {
-      away = cycle.filter(tick => tick.move is "sweep" | "return")
-      best = cycle.filter(tick => tick.move == "sweep").max_by(tick => tick.harvested)
-        else panic("an interval has a sweep")
-      expect lines[at][..2] == [away[0].time, length_text(away)]
-      expect lines[at][3..] == [best.volts, best.harvested.to_fixed(1), lost_text(away)]
-    }
-  })
+  report = printed_by("report {unusual_run.replace("--duration 25s", "--duration 21s")}")
+  lines = report_part(report, 1)[1..]
+  expect lines.map(words => words[2]) == ["9/9", "9/9", "4/9"]
+  for at, cycle in unusual_ticks()[..84].chunks(40).list() {
+    away = cycle.filter(tick => tick.move is "sweep" | "return")
+    best = cycle.filter(tick => tick.move == "sweep").max_by(tick => tick.harvested)
+      else panic("an interval has a sweep")
+    expect lines[at][..2] == [away[0].time, length_text(away)]
+    expect lines[at][3..] == [best.volts, best.harvested.to_fixed(1), lost_text(away)]
+  }
 }
 
 test "report lists each stretch of the series that lasts --min-stretch" with scenarios {
-  with_tool(() => {
-    stretches =
-      unusual_ticks().chunks_by(tick => tick.peak == "").filter(part => part[0].peak != "")
-    (option, min_ticks) = each(("--min-stretch 1ms", 1), ("", 4), ("--min-stretch 1001ms", 5))
-    long = stretches.filter(part => part.size >= min_ticks)
-    lines = report_part(run_command("report {unusual_run} {option}").stdout, 2)[1..]
-    for at, part in long {
-      words = lines[at]
-      expect (words[0], words[1], words[6]) == (part[0].time, length_text(part), lost_text(part))
-      expect part.any(tick => tick.peak == words[2])
-    }
+  stretches = unusual_ticks().chunks_by(tick => tick.peak == "").filter(part => part[0].peak != "")
+  (option, min_ticks) = each(("--min-stretch 1ms", 1), ("", 4), ("--min-stretch 1001ms", 5))
+  long = stretches.filter(part => part.size >= min_ticks)
+  lines = report_part(printed_by("report {unusual_run} {option}"), 2)[1..]
+  for at, part in long {
+    words = lines[at]
+    expect (words[0], words[1], words[6]) == (part[0].time, length_text(part), lost_text(part))
+    expect part.any(tick => tick.peak == words[2])
+  }
 
-    unlisted = lines[long.size..].map(words => words[..3].join(" "))
-    if min_ticks == 1 {
-      expect unlisted.is_empty()
-    } else {
-      expect unlisted == ["Not listed: {stretches.size - long.size}"]
-    }
-  })
+  unlisted = lines[long.size..].map(words => words[..3].join(" "))
+  if min_ticks == 1 {
+    expect unlisted.is_empty()
+  } else {
+    expect unlisted == ["Not listed: {stretches.size - long.size}"]
+  }
 }
 
 test "report's totals are those of the series, whichever stretches it lists" with scenarios {
-  with_tool(() => {
-    ticks = unusual_ticks()
-    report = run_command("report {unusual_run} --min-stretch {each("1ms", "1s", "1h")}").stdout
-    expect report_part(report, 3).map(words => words[words.size - 3]) == [
-      watt_hours_text(ticks.sum(tick => tick.available)),
-      watt_hours_text(ticks.sum(tick => tick.harvested)),
-      lost_text(ticks.filter(tick => tick.move is "sweep" | "return")),
-      lost_text(ticks.filter(tick => tick.peak != "")),
-      lost_text(ticks.filter(tick => tick.move is "up" | "down" and tick.peak == "")),
-    ]
-  })
+  ticks = unusual_ticks()
+  report = printed_by("report {unusual_run} --min-stretch {each("1ms", "1s", "1h")}")
+  expect report_part(report, 3).map(words => words[words.size - 3]) == [
+    watt_hours_text(ticks.sum(tick => tick.available)),
+    watt_hours_text(ticks.sum(tick => tick.harvested)),
+    lost_text(ticks.filter(tick => tick.move is "sweep" | "return")),
+    lost_text(ticks.filter(tick => tick.peak != "")),
+    lost_text(ticks.filter(tick => tick.move is "up" | "down" and tick.peak == "")),
+  ]
 }

@@ -1,5 +1,5 @@
-import server/scenarios { CommandResult, run_command }
-import /src/main { golden_text, with_tool }
+import server/scenarios
+import /src/main { golden_text, printed_by }
 import /src/sky { Sky }
 import ./output { csv_rows, number }
 import ./runs {
@@ -7,176 +7,140 @@ import ./runs {
 }
 
 test "series prints a row for each tick" with scenarios {
-  with_tool(() => {
-    expect run_command(
-      "series --rows 2 --cloud-cover 0 --min-voltage 600 --max-voltage 620 --duration 500ms"
-    )
-      == CommandResult {
-        stdout: """
-          time_s,light_w_m2,move,voltage_v,harvested_w,available_w,best_voltage_v,local_peak_v
-          0.000,1000.0,sweep,600.0,10328.630,10372.025,614.8,
-          0.100,1000.0,sweep,620.0,10361.742,10372.025,614.8,
-          0.200,1000.0,down,616.0,10370.709,10372.025,614.8,
-          0.300,1000.0,down,612.0,10371.355,10372.025,614.8,
-          0.400,1000.0,down,608.0,10363.686,10372.025,614.8,
+  expect printed_by(
+    "series --rows 2 --cloud-cover 0 --min-voltage 600 --max-voltage 620 --duration 500ms"
+  ) == """
+      time_s,light_w_m2,move,voltage_v,harvested_w,available_w,best_voltage_v,local_peak_v
+      0.000,1000.0,sweep,600.0,10328.630,10372.025,614.8,
+      0.100,1000.0,sweep,620.0,10361.742,10372.025,614.8,
+      0.200,1000.0,down,616.0,10370.709,10372.025,614.8,
+      0.300,1000.0,down,612.0,10371.355,10372.025,614.8,
+      0.400,1000.0,down,608.0,10363.686,10372.025,614.8,
 
-          """,
-      }
-  })
+      """
 }
 
 test "no bypass diodes, equal limits and the shortest times are accepted" with scenarios {
-  with_tool(() => {
-    options = "--rows 2 --cloud-cover 0 --bypass-diodes 0 --min-voltage 600 --max-voltage 600"
-    expect run_command("series {options} --tick 1ms --sweep-interval 2ms --duration 3ms")
-      == CommandResult {
-        stdout: """
-          time_s,light_w_m2,move,voltage_v,harvested_w,available_w,best_voltage_v,local_peak_v
-          0.000,1000.0,sweep,600.0,10328.665,10328.665,600.0,
-          0.001,1000.0,hold,600.0,10328.665,10328.665,600.0,
-          0.002,1000.0,sweep,600.0,10328.665,10328.665,600.0,
+  options = "--rows 2 --cloud-cover 0 --bypass-diodes 0 --min-voltage 600 --max-voltage 600"
+  expect printed_by("series {options} --tick 1ms --sweep-interval 2ms --duration 3ms") == """
+      time_s,light_w_m2,move,voltage_v,harvested_w,available_w,best_voltage_v,local_peak_v
+      0.000,1000.0,sweep,600.0,10328.665,10328.665,600.0,
+      0.001,1000.0,hold,600.0,10328.665,10328.665,600.0,
+      0.002,1000.0,sweep,600.0,10328.665,10328.665,600.0,
 
-          """,
-      }
-  })
+      """
 }
 
 test "series prints the mean light on all the modules, and the model's powers" with scenarios {
-  with_tool(() => {
-    sky = Sky(unusual_weather)
-    rows = csv_rows(run_command("series {unusual_run}").stdout)
-    expect rows.size == 100
-    for tick, row in rows {
-      lights = unusual_lights(sky, 250ms * tick)
-      expect number(row[0]) == 0.25 * F64(tick)
-      expect number(row[1]).is_near(lights.sum(string => string.sum()) / 12.0, 0.05)
+  sky = Sky(unusual_weather)
+  rows = csv_rows(printed_by("series {unusual_run}"))
+  expect rows.size == 100
+  for tick, row in rows {
+    lights = unusual_lights(sky, 250ms * tick)
+    expect number(row[0]) == 0.25 * F64(tick)
+    expect number(row[1]).is_near(lights.sum(string => string.sum()) / 12.0, 0.05)
 
-      // The model is slow.
-      if tick % 11 != 0 { continue }
-      for (volts, watts) in [(number(row[3]), number(row[4])), (number(row[6]), number(row[5]))] {
-        expected = volts * unusual_currents(lights, volts).sum()
-        expect watts.is_near(expected, volts * 3.0 * amp_tolerance)
-      }
+    // The model is slow.
+    if tick % 11 != 0 { continue }
+    for (volts, watts) in [(number(row[3]), number(row[4])), (number(row[6]), number(row[5]))] {
+      expected = volts * unusual_currents(lights, volts).sum()
+      expect watts.is_near(expected, volts * 3.0 * amp_tolerance)
     }
-  })
+  }
 }
 
 test "series names the local peak while the tracker is on it" with scenarios {
-  with_tool(() => {
-    rows = run_command("series {stuck_run}").stdout.lines()[1..].map(line => "{line}")
-    stuck = rows.filter(row => not row.ends_with(","))
-    expect stuck.size == 28 and stuck[0].starts_with("46.000,")
-    expect stuck.any(row => row.ends_with(",91.3,138.0"))
-  })
+  rows = printed_by("series {stuck_run}").lines()[1..].map(line => "{line}")
+  stuck = rows.filter(row => not row.ends_with(","))
+  expect stuck.size == 28 and stuck[0].starts_with("46.000,")
+  expect stuck.any(row => row.ends_with(",91.3,138.0"))
 }
 
 test "each local peak that series names is a peak of the model, with more elsewhere"
     with scenarios {
-  with_tool(() => {
-    sky = Sky(unusual_weather)
-    rows = csv_rows(run_command("series {unusual_run}").stdout)
-    expect rows.count(row => row[7] != "") > 10
-    for tick, row in rows {
-      if row[7] == "" { continue }
-      lights = unusual_lights(sky, 250ms * tick)
-      peak = number(row[7])
-      watts = [peak, peak - 0.5, peak + 0.5, number(row[6])].map(
-        volts => volts * unusual_currents(lights, volts).sum()
-      )
-      expect watts[0] > max(watts[1], watts[2]) and watts[0] < 0.99 * watts[3]
-    }
-  })
+  sky = Sky(unusual_weather)
+  rows = csv_rows(printed_by("series {unusual_run}"))
+  expect rows.count(row => row[7] != "") > 10
+  for tick, row in rows {
+    if row[7] == "" { continue }
+    lights = unusual_lights(sky, 250ms * tick)
+    peak = number(row[7])
+    watts = [peak, peak - 0.5, peak + 0.5, number(row[6])].map(
+      volts => volts * unusual_currents(lights, volts).sum()
+    )
+    expect watts[0] > max(watts[1], watts[2]) and watts[0] < 0.99 * watts[3]
+  }
 }
 
 // The bump is at 215.3 V, and the tracker goes on to the global peak at 252.8 V.
 test "series marks no tick of a climb that steps over a bump" with scenarios {
-  with_tool(() => {
-    expect run_command(
-      "series --rows 1 --modules 8 --wind-speed 0 --cloud-size 30 --cloud-edge 5 --seed 33 "
-        + "--min-voltage 100 --max-voltage 300 --grid-step 250 --step 10 --duration 2s"
-    ) == CommandResult { stdout: golden_text("over_a_bump.csv") }
-  })
+  expect printed_by(
+    "series --rows 1 --modules 8 --wind-speed 0 --cloud-size 30 --cloud-edge 5 --seed 33 "
+      + "--min-voltage 100 --max-voltage 300 --grid-step 250 --step 10 --duration 2s"
+  ) == golden_text("over_a_bump.csv")
 }
 
 // The limit at 164 V is a local peak, but the whole step back from it is on the global peak's hill.
 test "series marks no tick of a climb that a limit cuts short" with scenarios {
-  with_tool(() => {
-    expect run_command(
-      "series --rows 1 --modules 8 --wind-speed 0 --cloud-size 30 --cloud-edge 5 "
-        + "--min-voltage 63 --max-voltage 164 --grid-step 100 --step 10 --duration 800ms"
-    ) == CommandResult { stdout: golden_text("short_step.csv") }
-  })
+  expect printed_by(
+    "series --rows 1 --modules 8 --wind-speed 0 --cloud-size 30 --cloud-edge 5 "
+      + "--min-voltage 63 --max-voltage 164 --grid-step 100 --step 10 --duration 800ms"
+  ) == golden_text("short_step.csv")
 }
 
 // From 32 s to 42 s, a full shadow leaves the tracker past open circuit.
 test "series marks no tick of a stranded tracker, which comes down" with scenarios {
-  with_tool(() => {
-    expect run_command(
-      "series --seed 5 --rows 1 --shade-light 0 --wind-speed 5 --min-voltage 300 --max-voltage 700 "
-        + "--grid-step 300 --step 50 --tick 2s --sweep-interval 100s --duration 48s"
-    ) == CommandResult { stdout: golden_text("stranded.csv") }
-  })
+  expect printed_by(
+    "series --seed 5 --rows 1 --shade-light 0 --wind-speed 5 --min-voltage 300 --max-voltage 700 "
+      + "--grid-step 300 --step 50 --tick 2s --sweep-interval 100s --duration 48s"
+  ) == golden_text("stranded.csv")
 }
 
+// In the last three runs, a sweep begins from a grid voltage, and saves that one for last.
 test "series shows each recheck as the last tick of its sweep" with scenarios {
-  with_tool(() => {
-    (name, options) = each(
-      (
-        "recheck_wins.csv",
-        "--cloud-cover 0 --min-voltage 540 --max-voltage 700 --grid-step 50 --step 26 "
-          + "--sweep-interval 9s --duration 17s",
-      ),
-      (
-        "recheck_in_a_return.csv",
-        "--cloud-cover 0 --min-voltage 540 --max-voltage 750 --grid-step 70 --step 17 "
-          + "--sweep-interval 6s --duration 18s",
-      ),
-      (
-        "recheck_ties.csv",
-        "--max-power 15000 --cloud-cover 0 --min-voltage 400 --max-voltage 660 --grid-step 80 "
-          + "--step 70 --sweep-interval 8s --duration 15s",
-      ),
-      (
-        "recheck_in_the_dark.csv",
-        "--sunlight 0 --min-voltage 300 --max-voltage 500 --grid-step 100 --step 30 "
-          + "--sweep-interval 5s --duration 11s",
-      ),
-    )
-    expect run_command("series --recheck --tick 1s {options}")
-      == CommandResult { stdout: golden_text(name) }
-  })
-}
-
-test "series shows a sweep that begins from a grid voltage saving that one for last"
-    with scenarios {
-  with_tool(() => {
-    (name, options) = each(
-      (
-        "saved_wins.csv",
-        "--cloud-cover 0 --min-voltage 510 --max-voltage 710 --grid-step 50 --step 50 "
-          + "--sweep-interval 9s --duration 16s",
-      ),
-      (
-        "saved_in_a_return.csv",
-        "--cloud-cover 0 --min-voltage 560 --max-voltage 740 --grid-step 60 --step 30 "
-          + "--sweep-interval 6s --duration 13s",
-      ),
-      (
-        "saved_in_the_dark.csv",
-        "--sunlight 0 --min-voltage 300 --max-voltage 600 --grid-step 100 --step 50 "
-          + "--sweep-interval 6s --duration 12s",
-      ),
-    )
-    expect run_command("series --recheck --tick 1s {options}")
-      == CommandResult { stdout: golden_text(name) }
-  })
+  (name, options) = each(
+    (
+      "recheck_wins.csv",
+      "--cloud-cover 0 --min-voltage 540 --max-voltage 700 --grid-step 50 --step 26 "
+        + "--sweep-interval 9s --duration 17s",
+    ),
+    (
+      "recheck_in_a_return.csv",
+      "--cloud-cover 0 --min-voltage 540 --max-voltage 750 --grid-step 70 --step 17 "
+        + "--sweep-interval 6s --duration 18s",
+    ),
+    (
+      "recheck_ties.csv",
+      "--max-power 15000 --cloud-cover 0 --min-voltage 400 --max-voltage 660 --grid-step 80 "
+        + "--step 70 --sweep-interval 8s --duration 15s",
+    ),
+    (
+      "recheck_in_the_dark.csv",
+      "--sunlight 0 --min-voltage 300 --max-voltage 500 --grid-step 100 --step 30 "
+        + "--sweep-interval 5s --duration 11s",
+    ),
+    (
+      "saved_wins.csv",
+      "--cloud-cover 0 --min-voltage 510 --max-voltage 710 --grid-step 50 --step 50 "
+        + "--sweep-interval 9s --duration 16s",
+    ),
+    (
+      "saved_in_a_return.csv",
+      "--cloud-cover 0 --min-voltage 560 --max-voltage 740 --grid-step 60 --step 30 "
+        + "--sweep-interval 6s --duration 13s",
+    ),
+    (
+      "saved_in_the_dark.csv",
+      "--sunlight 0 --min-voltage 300 --max-voltage 600 --grid-step 100 --step 50 "
+        + "--sweep-interval 6s --duration 12s",
+    ),
+  )
+  expect printed_by("series --recheck --tick 1s {options}") == golden_text(name)
 }
 
 test "with equal limits, a recheck is its sweep's only tick, and the tracker holds" with scenarios {
-  with_tool(() => {
-    expect run_command(
-      "series --recheck --cloud-cover 0 --rows 2 --bypass-diodes 0 --min-voltage 600 "
-        + "--max-voltage 600 --tick 1ms --sweep-interval 3ms --duration 7ms"
-    ) == CommandResult { stdout: golden_text("recheck_and_hold.csv") }
-  })
+  expect printed_by(
+    "series --recheck --cloud-cover 0 --rows 2 --bypass-diodes 0 --min-voltage 600 "
+      + "--max-voltage 600 --tick 1ms --sweep-interval 3ms --duration 7ms"
+  ) == golden_text("recheck_and_hold.csv")
 }
