@@ -1,7 +1,7 @@
 import server/scenarios
 import /src/main { golden_text, printed_by }
 import /src/sky { Sky }
-import ./output { csv_rows, number }
+import ./output { read_curve }
 import ./runs { amp_tolerance, unusual_currents, unusual_lights, unusual_run, unusual_weather }
 
 test "curve prints each string's current and the field's power" with scenarios {
@@ -22,15 +22,17 @@ test "curve shows two strings in different shade" with scenarios {
 test "curve prints the model's current for each string, at the chosen time" with scenarios {
   (option, time) = each(("", 0s), ("--at 7500ms", 7500ms))
   lights = unusual_lights(Sky(unusual_weather), time)
-  rows = csv_rows(printed_by("curve {unusual_run} {option}"))
-  expect rows.size == 731
-  for at in 0..rows.size by 73 {
-    row = rows[at].map(cell => number(cell))
+  points = read_curve(printed_by("curve {unusual_run} {option}"))
+  expect points.size == 731
+  for at in 0..points.size by 73 {
+    point = points[at]
     volts = 12.0 + F64(at) / 10.0
     currents = unusual_currents(lights, volts)
-    expect row.size == 5 and row[0].is_near(volts, 1e-9)
-    expect row[1].is_near(volts * currents.sum(), volts * 3.0 * amp_tolerance)
-    for string, current in currents { expect row[2 + string].is_near(current, amp_tolerance) }
+    expect point.string_amps.size == 3 and point.volts.is_near(volts, 1e-9)
+    expect point.watts.is_near(volts * currents.sum(), volts * 3.0 * amp_tolerance)
+    for string, current in currents {
+      expect point.string_amps[string].is_near(current, amp_tolerance)
+    }
   }
 }
 

@@ -1,6 +1,8 @@
 import server/scenarios
 import /src/main { golden_text, printed_by }
-import ./output { csv_rows, number, report_part }
+import ./output {
+  EnergyRow, Tick, read_energy, read_series, read_stretches, read_sweeps, read_timeline,
+}
 import ./runs { rated_run, rechecked_run, stuck_run, two_hills, unusual_run }
 
 test "report shows the tracker sitting on a local peak" with scenarios {
@@ -86,12 +88,13 @@ test "a small module under a clear sky has no local peak" with scenarios {
 // the second there's some within a step of one of the three voltages that it visits.
 test "a tracker that's stuck beside higher ground is on its local peak all along" with scenarios {
   (options, expected) = each(
-    ("--seed 2287 --cloud-edge 2 --step 20", ["2.6", "12.4", "348.6"]),
-    ("--seed 141 --cloud-size 50", ["10.6", "4.4", "347.2"]),
+    ("--seed 2287 --cloud-edge 2 --step 20", ("2.6", "12.4", "348.6")),
+    ("--seed 141 --cloud-size 50", ("10.6", "4.4", "347.2")),
   )
   report = printed_by("report --wind-speed 0 --grid-step 100 --duration 15s {options}")
-  expect report_part(report, 2).map(words => words[..3].join(" "))
-    == ["From s For", expected.join(" ")]
+  stretches = read_stretches(report)
+  expect stretches.listed.map(row => (row.start, row.length, row.local_volts)) == [expected]
+  expect stretches.notes.is_empty()
 }
 
 test "report and series show what the ratings clip" with scenarios {
@@ -110,11 +113,13 @@ test "report and series show what the ratings clip" with scenarios {
 
 test "a rating that's never reached only adds two lines of zeros to a report" with scenarios {
   rating = each("--max-power 1000000000", "--max-current 1000000")
-  lines = printed_by("report {stuck_run} {rating}").lines().map(line => "{line}")
-  expect lines.filter(line => not line.starts_with("Clipped"))
-    == golden_text("stuck.txt").lines().map(line => "{line}")
-  expect report_part(lines.join("\n"), 3)[2..4].map(words => words.join(" "))
-    == ["Clipped by power 0.000 Wh 0.00%", "Clipped by current 0.000 Wh 0.00%"]
+  report = printed_by("report {stuck_run} {rating}")
+  expect report.lines().filter(line => not line.starts_with("Clipped"))
+    == golden_text("stuck.txt").lines()
+  expect read_energy(report)[2..4] == [
+    EnergyRow { name: "Clipped by power", energy: "0.000 Wh", share: "0.00%" },
+    EnergyRow { name: "Clipped by current", energy: "0.000 Wh", share: "0.00%" },
+  ]
 }
 
 test "report counts a recheck that's off the grid in every column of its sweep but Visited"
@@ -132,19 +137,9 @@ test "report counts a saved voltage in Visited once it has been visited" with sc
 
 // The rest compare each part of a report with the series of the same run.
 
-// A row of `series`.
-data Tick { time: Text, move: Text, volts: Text, harvested: F64, available: F64, peak: Text }
+fn unusual_ticks() -> List<Tick> { read_series(printed_by("series {unusual_run}")) }
 
-fn unusual_ticks() -> List<Tick> {
-  csv_rows(printed_by("series {unusual_run}")).map(row => Tick {
-    time: number(row[0]).to_fixed(2),
-    move: row[2],
-    volts: row[3],
-    harvested: number(row[4]),
-    available: number(row[5]),
-    peak: row[7],
-  })
-}
+fn start_text(ticks: [Tick]) -> Text { ticks[0].time.to_fixed(2) }
 
 fn length_text(ticks: [Tick]) -> Text { (0.25 * F64(ticks.size)).to_fixed(2) }
 
@@ -155,71 +150,74 @@ fn lost_text(ticks: [Tick]) -> Text {
 }
 
 test "report's timeline has the series' mean powers and events" with scenarios {
-  lines = report_part(printed_by("report {unusual_run}"), 0)[1..]
-  periods = unusual_ticks().chunks(3).list()
-  expect lines.size == periods.size
-  expect lines.any(words => words[4..] == ["sweep,", "local", "peak"])
-  for at, period in periods {
-    words = lines[at]
-    size = F64(period.size)
-    expect words[0] == period[0].time
-    expect number(words[1]).is_near(period.sum(tick => tick.available) / size, 0.05)
-    expect number(words[2]).is_near(period.sum(tick => tick.harvested) / size, 0.05)
-    expect words.any(word => word.starts_with("sweep")) == period.any(tick => tick.move == "sweep")
-    expect words.has("peak") == period.any(tick => tick.peak != "")
+  rows = read_timeline(printed_by("report {unusual_run}"))
+  parts = unusual_ticks().chunks(3).list()
+  expect rows.size == parts.size
+  expect rows.any(row => row.events == ["sweep", "local peak"])
+  for at, part in parts {
+    row = rows[at]
+    size = F64(part.size)
+    expect row.start == start_text(part)
+    expect row.available.is_near(part.sum(tick => tick.available) / size, 0.05)
+    expect row.harvested.is_near(part.sum(tick => tick.harvested) / size, 0.05)
+    expect row.events.has("sweep") == part.any(tick => tick.move == "sweep")
+    expect row.events.has("local peak") == part.any(tick => tick.is_stuck())
   }
 }
 
 test "a timeline line is clipped just if one of its ticks is" with scenarios {
   options = "{unusual_run} --max-power 600"
-  periods = csv_rows(printed_by("series {options}")).chunks(3).list()
-  counts = periods.map(rows => rows.count(row => row[8] != row[5]))
+  parts = read_series(printed_by("series {options}")).chunks(3).list()
+  counts = parts.map(part => part.count(tick => tick.is_clipped()))
   expect counts.has(0) and counts.any(count => 0 < count < 3)
-  expect report_part(printed_by("report {options}"), 0)[1..]
-      .map(words => words[words.size - 1] == "clipped")
+  expect read_timeline(printed_by("report {options}")).map(row => row.events.last() == "clipped")
     == counts.map(count => count > 0)
 }
 
 test "report lists the series' sweeps, and how far the last one got" with scenarios {
   report = printed_by("report {unusual_run.replace("--duration 25s", "--duration 21s")}")
-  lines = report_part(report, 1)[1..]
-  expect lines.map(words => words[2]) == ["9/9", "9/9", "4/9"]
+  rows = read_sweeps(report)
+  expect rows.map(row => row.visited) == ["9/9", "9/9", "4/9"]
   for at, cycle in unusual_ticks()[..84].chunks(40).list() {
+    row = rows[at]
     away = cycle.filter(tick => tick.move is "sweep" | "return")
     best = cycle.filter(tick => tick.move == "sweep").max_by(tick => tick.harvested)
       else panic("an interval has a sweep")
-    expect lines[at][..2] == [away[0].time, length_text(away)]
-    expect lines[at][3..] == [best.volts, best.harvested.to_fixed(1), lost_text(away)]
+    expect (row.start, row.length, row.lost)
+      == (start_text(away), length_text(away), lost_text(away))
+    expect (row.best_volts, row.best_watts) == (best.volts.to_fixed(1), best.harvested.to_fixed(1))
   }
 }
 
 test "report lists each stretch of the series that lasts --min-stretch" with scenarios {
-  stretches = unusual_ticks().chunks_by(tick => tick.peak == "").filter(part => part[0].peak != "")
+  parts = unusual_ticks().chunks_by(tick => tick.is_stuck()).filter(part => part[0].is_stuck())
   (option, min_ticks) = each(("--min-stretch 1ms", 1), ("", 4), ("--min-stretch 1001ms", 5))
-  long = stretches.filter(part => part.size >= min_ticks)
-  lines = report_part(printed_by("report {unusual_run} {option}"), 2)[1..]
+  long = parts.filter(part => part.size >= min_ticks)
+  stretches = read_stretches(printed_by("report {unusual_run} {option}"))
+  expect stretches.listed.size == long.size
   for at, part in long {
-    words = lines[at]
-    expect (words[0], words[1], words[6]) == (part[0].time, length_text(part), lost_text(part))
-    expect part.any(tick => tick.peak == words[2])
+    row = stretches.listed[at]
+    expect (row.start, row.length, row.lost)
+      == (start_text(part), length_text(part), lost_text(part))
+    expect part.any(tick => tick.local_peak_volts?.to_fixed(1) == row.local_volts)
   }
 
-  unlisted = lines[long.size..].map(words => words[..3].join(" "))
   if min_ticks == 1 {
-    expect unlisted.is_empty()
+    expect stretches.notes.is_empty()
   } else {
-    expect unlisted == ["Not listed: {stretches.size - long.size}"]
+    expect stretches.notes is [note] and note.starts_with("Not listed: {parts.size - long.size} ")
   }
 }
 
 test "report's totals are those of the series, whichever stretches it lists" with scenarios {
   ticks = unusual_ticks()
+  other = ticks.filter(tick => tick.move is "up" | "down" and not tick.is_stuck())
   report = printed_by("report {unusual_run} --min-stretch {each("1ms", "1s", "1h")}")
-  expect report_part(report, 3).map(words => words[words.size - 3]) == [
-    watt_hours_text(ticks.sum(tick => tick.available)),
-    watt_hours_text(ticks.sum(tick => tick.harvested)),
-    lost_text(ticks.filter(tick => tick.move is "sweep" | "return")),
-    lost_text(ticks.filter(tick => tick.peak != "")),
-    lost_text(ticks.filter(tick => tick.move is "up" | "down" and tick.peak == "")),
+  expect read_energy(report).map(row => "{row.name} {row.energy}") == [
+    "Available {watt_hours_text(ticks.sum(tick => tick.available))} Wh",
+    "Harvested {watt_hours_text(ticks.sum(tick => tick.harvested))} Wh",
+    "Lost in sweeps {lost_text(ticks.filter(tick => tick.move is "sweep" | "return"))} Wh",
+    "Lost on local peaks {lost_text(ticks.filter(tick => tick.is_stuck()))} Wh",
+    "Lost in other tracking {lost_text(other)} Wh",
   ]
 }

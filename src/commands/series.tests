@@ -1,7 +1,8 @@
+import arrays
 import server/scenarios
 import /src/main { golden_text, printed_by }
 import /src/sky { Sky }
-import ./output { csv_rows, number }
+import ./output { read_series }
 import ./runs {
   amp_tolerance, stuck_run, unusual_currents, unusual_lights, unusual_run, unusual_weather,
 }
@@ -33,16 +34,16 @@ test "no bypass diodes, equal limits and the shortest times are accepted" with s
 
 test "series prints the mean light on all the modules, and the model's powers" with scenarios {
   sky = Sky(unusual_weather)
-  rows = csv_rows(printed_by("series {unusual_run}"))
-  expect rows.size == 100
-  for tick, row in rows {
-    lights = unusual_lights(sky, 250ms * tick)
-    expect number(row[0]) == 0.25 * F64(tick)
-    expect number(row[1]).is_near(lights.sum(string => string.sum()) / 12.0, 0.05)
+  ticks = read_series(printed_by("series {unusual_run}"))
+  expect ticks.size == 100
+  for at, tick in ticks {
+    lights = unusual_lights(sky, 250ms * at)
+    expect tick.time == 0.25 * F64(at)
+    expect tick.light.is_near(lights.sum(string => string.sum()) / 12.0, 0.05)
 
     // The model is slow.
-    if tick % 11 != 0 { continue }
-    for (volts, watts) in [(number(row[3]), number(row[4])), (number(row[6]), number(row[5]))] {
+    if at % 11 != 0 { continue }
+    for (volts, watts) in [(tick.volts, tick.harvested), (tick.best_volts, tick.available)] {
       expected = volts * unusual_currents(lights, volts).sum()
       expect watts.is_near(expected, volts * 3.0 * amp_tolerance)
     }
@@ -50,25 +51,25 @@ test "series prints the mean light on all the modules, and the model's powers" w
 }
 
 test "series names the local peak while the tracker is on it" with scenarios {
-  rows = printed_by("series {stuck_run}").lines()[1..].map(line => "{line}")
-  stuck = rows.filter(row => not row.ends_with(","))
-  expect stuck.size == 28 and stuck[0].starts_with("46.000,")
-  expect stuck.any(row => row.ends_with(",91.3,138.0"))
+  series = printed_by("series {stuck_run}")
+  stuck = read_series(series).filter(tick => tick.is_stuck())
+  expect stuck.size == 28 and stuck[0].time == 46.0
+  expect series.contains(",91.3,138.0\n")
 }
 
 test "each local peak that series names is a peak of the model, with more elsewhere"
     with scenarios {
   sky = Sky(unusual_weather)
-  rows = csv_rows(printed_by("series {unusual_run}"))
-  expect rows.count(row => row[7] != "") > 10
-  for tick, row in rows {
-    if row[7] == "" { continue }
-    lights = unusual_lights(sky, 250ms * tick)
-    peak = number(row[7])
-    watts = [peak, peak - 0.5, peak + 0.5, number(row[6])].map(
-      volts => volts * unusual_currents(lights, volts).sum()
+  ticks = read_series(printed_by("series {unusual_run}"))
+  expect ticks.count(tick => tick.is_stuck()) > 10
+  for at, tick in ticks {
+    peak = tick.local_peak_volts else continue
+    lights = unusual_lights(sky, 250ms * at)
+    [top, below, above, best] = arrays.map(
+      [peak, peak - 0.5, peak + 0.5, tick.best_volts],
+      volts => volts * unusual_currents(lights, volts).sum(),
     )
-    expect watts[0] > max(watts[1], watts[2]) and watts[0] < 0.99 * watts[3]
+    expect top > max(below, above) and top < 0.99 * best
   }
 }
 

@@ -1,6 +1,6 @@
 import server/scenarios
 import /src/main { printed_by }
-import ./output { csv_rows, number, report_part }
+import ./output { energy_row, read_series, read_sizes }
 import ./runs { rated_run, rechecked_run, unusual_run }
 
 const size_header = "max_power_w,dc_ac_ratio,harvested_wh,clipped_wh,clipped_percent,clipped_s\n"
@@ -24,12 +24,15 @@ test "size gives no percentage of nothing, and its ratio ignores the weather and
 }
 
 test "each row of size has the figures of its report and its series" with scenarios {
-  for row in csv_rows(printed_by("size 600 250 {unusual_run}")) {
-    options = "{unusual_run} --max-power {row[0]}"
-    energy = report_part(printed_by("report {options}"), 3)
-    expect (row[2], row[3], "{row[4]}%") == (energy[1][1], energy[2][3], energy[2][5])
-    ticks = csv_rows(printed_by("series {options}"))
-    expect number(row[5]) == 0.25 * F64(ticks.count(tick => tick[8] != tick[5]))
+  for row in read_sizes(printed_by("size 600 250 {unusual_run}")) {
+    options = "{unusual_run} --max-power {row.max_power}"
+    report = printed_by("report {options}")
+    clipped = energy_row(report, "Clipped by power")
+    expect "{row.harvested_wh} Wh" == energy_row(report, "Harvested").energy
+    expect "{row.clipped_wh} Wh" == clipped.energy and "{row.clipped_percent}%" == clipped.share
+
+    ticks = read_series(printed_by("series {options}"))
+    expect row.clipped_seconds == 0.25 * F64(ticks.count(tick => tick.is_clipped()))
   }
 }
 
