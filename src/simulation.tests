@@ -95,7 +95,8 @@ test "a shadow that stays traps the tracker, until the next sweep frees it" {
 
 type Height = Int where 1 <= it <= 9
 type Heights = List<Height> where 1 <= it.size <= 30
-type Tenths = Int where 1 <= it <= 12
+type SmallStep = Volts where 0.1 <= it <= 1.2
+type StepCount = Int where 1 <= it <= 12
 
 // The greatest height that can be reached from a position without going downhill.
 fn model_hilltop(heights: [Height], from: Size) -> Int {
@@ -115,16 +116,11 @@ fn model_hilltop(heights: [Height], from: Size) -> Int {
 
 test "in steady light, a tracker is marked just if the hill that it ends up on is too low" (
   heights: Heights,
-  step: Tenths,
-  grid_step: Tenths,
+  step: SmallStep,
+  grid_step: SmallStep,
 ) {
   curve = curve_of(heights.map(height => Power(height)))
-  settings = Settings {
-    limits: curve.limits,
-    step: Volts.units(step),
-    grid_step: Volts.units(grid_step),
-    sweep_interval: 1000,
-  }
+  settings = Settings { limits: curve.limits, step, grid_step, sweep_interval: 1000 }
 
   samples = samples_on(settings, 240, _ => curve)
 
@@ -141,17 +137,17 @@ test "in steady light, a tracker is marked just if the hill that it ends up on i
 // The limits and the grid are whole steps apart, so no step is cut short, and no two powers tie.
 test "in steady light, a climbing tracker already has the mark that it ends up with" (
   heights: Heights,
-  step: Tenths,
-  steps_per_grid_step: Tenths,
+  step: SmallStep,
+  steps_per_grid_step: StepCount,
 ) {
-  size = (heights.size - 1) * step + 1
+  size = (heights.size - 1) * step.units + 1
   curve =
     curve_of(List.filled_by(size, at => { Watts.units(heights[at % heights.size] * 1000 + at) }))
 
   settings = Settings {
     limits: curve.limits,
-    step: Volts.units(step),
-    grid_step: Volts.units(step * steps_per_grid_step),
+    step,
+    grid_step: step * steps_per_grid_step,
     sweep_interval: 1000,
   }
 

@@ -1,7 +1,8 @@
-import ./ratings { CurrentRating }
+import ./ratings { Amps, CurrentRating }
 import ./samples { samples_of, short_run }
 import ./summary { summarize }
 import ./tracker { Settings }
+import ./units { Volts }
 
 // Compares each trial with a whole run that has only its rating.
 fn expect_agreement(scenario: Scenario, max_powers: [PowerRating]) {
@@ -37,30 +38,23 @@ test "each size makes its own rechecks" {
 // The field gives up to 2100 W and 18 A.
 type Watt = Int where 1 <= it <= 2500
 type Sizes = List<Watt> where 1 <= it.size <= 3
-type Tenths = Int where 1 <= it <= 200
+type FieldCurrent = Amps where 0.1 <= it <= 20
+type SmallStep = Volts where 0.1 <= it <= 20
 
 test "each size agrees with a run of its own, whatever other sizes are listed" (
   sizes: Sizes,
-  tenths_of_amps: Tenths?,
-  step: Tenths,
+  max_current: FieldCurrent?,
+  step: SmallStep,
   seed: u64,
   rechecks: Bool,
 ) {
   scenario = Scenario {
     ..short_run,
     weather: sky.Weather { ..short_run.weather, seed },
-    settings: Settings {
-      ..short_run.settings,
-      step: units.Volts.units(step),
-      grid_step: 50,
-      sweep_interval: 9,
-      rechecks,
-    },
+    settings: Settings { ..short_run.settings, step, grid_step: 50, sweep_interval: 9, rechecks },
     tick_length: 2s,
     ticks: 14,
-    ratings: Ratings {
-      max_current: tenths_of_amps.map(tenths => CurrentRating(ratings.Amps.units(tenths))),
-    },
+    ratings: Ratings { max_current },
   }
 
   expect_agreement(scenario, sizes.map(size => PowerRating(size)))

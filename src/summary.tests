@@ -107,15 +107,15 @@ test "the cost of the limits is what each tick's whole curve has over its part w
 }
 
 // Up to 200 V, which is past the field's open circuit.
-type Tenths = Int where 0 <= it <= 2000
+type Limit = Volts where 0 <= it <= 200
 
 test "the energy at any voltage doesn't depend on the limits or the tracker" (
-  ends: (Tenths, Tenths),
+  ends: (Limit, Limit),
   step: VoltageStep,
   grid_step: VoltageStep,
   spare_ticks: u8,
 ) {
-  limits = Limits { low: Volts.units(min(ends.0, ends.1)), high: Volts.units(max(ends.0, ends.1)) }
+  limits = Limits { low: min(ends.0, ends.1), high: max(ends.0, ends.1) }
   sweep_interval = tracker.grid_size(limits, grid_step) + 1 + Int(spare_ticks)
   other = Scenario { ..coarse_run, settings: Settings { limits, step, grid_step, sweep_interval } }
   expect summarize(other, 1).limit_cost.at_any_voltage

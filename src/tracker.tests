@@ -156,31 +156,44 @@ test "a sweep that saves the grid's only voltage forgets what the one before it 
   expect history[4].best == OperatingPoint { voltage: 30, power: 5 }
 }
 
-type Tenths = Int where 1 <= it <= 60
+type SmallVolts = Volts where 0 <= it <= 5.9
+type SmallStep = Volts where 0.1 <= it <= 6
+type SpareTicks = Int where 1 <= it <= 60
 
-test "the rules hold whatever is measured" (
-  low: Tenths,
-  width: Tenths,
-  step: Tenths,
-  grid_step: Tenths,
-  rest: Tenths,
-  powers: List<Power>,
-) {
-  limits = Limits { low: Volts.units(low - 1), high: Volts.units(low + width - 2) }
-  var grid = List<Voltage>(), next: Volts = limits.low
-  while next <= limits.high {
+// Settings that are small enough to follow for several intervals.
+data Setup {
+  low: SmallVolts,
+  width: SmallVolts,
+  step: SmallStep,
+  grid_step: SmallStep,
+  spare_ticks: SpareTicks,  // what the interval has over the longest sweep
+}
+
+// This doesn't use the tracker's own arithmetic.
+fn Setup.grid(self) -> List<Voltage> {
+  var grid = List<Voltage>(), next: Volts = @low
+  while next <= @low + @width {
     grid.push(next)
-    next += Volts.units(grid_step)
+    next += @grid_step
   }
 
-  interval = grid.size + rest
-  chosen = Settings {
-    limits,
-    step: Volts.units(step),
-    grid_step: Volts.units(grid_step),
-    sweep_interval: interval,
-  }
+  grid
+}
 
+fn Setup.settings(self, rechecks: Bool) -> Settings {
+  Settings {
+    limits: Limits { low: @low, high: @low + @width },
+    step: @step,
+    grid_step: @grid_step,
+    sweep_interval: @grid().size + @spare_ticks + if rechecks { 1 } else { 0 },
+    rechecks,
+  }
+}
+
+test "the rules hold whatever is measured" (setup: Setup, powers: List<Power>) {
+  chosen = setup.settings(rechecks: false)
+  (limits, interval, step) = (chosen.limits, chosen.sweep_interval, chosen.step.units)
+  grid = setup.grid()
   measured = powers + [0]
   history = follow(chosen, 3 * interval, (tick, _) => measured[tick % measured.size])
   expect history.all(tracker => limits.low <= tracker.voltage <= limits.high)
@@ -197,24 +210,12 @@ test "the rules hold whatever is measured" (
 type Level = Int where 0 <= it <= 3
 
 test "with rechecks, each sweep and its return keep the rules whatever is measured" (
-  low: Tenths,
-  width: Tenths,
-  step: Tenths,
-  grid_step: Tenths,
-  rest: Tenths,
+  setup: Setup,
   levels: List<Level>,
 ) {
-  limits = Limits { low: Volts.units(low - 1), high: Volts.units(low + width - 2) }
-  grid = limits.voltages().chunks(grid_step).map(voltages => voltages[0])
-  interval = grid.size + 1 + rest
-  chosen = Settings {
-    limits,
-    step: Volts.units(step),
-    grid_step: Volts.units(grid_step),
-    sweep_interval: interval,
-    rechecks: true,
-  }
-
+  chosen = setup.settings(rechecks: true)
+  (interval, step) = (chosen.sweep_interval, chosen.step.units)
+  grid = setup.grid()
   measured = List.filled_by(4 * interval, tick => Power((levels + [0])[tick % (levels.size + 1)]))
   history = follow(chosen, measured.size, (tick, _) => measured[tick])
   for start in 0..history.size by interval {
