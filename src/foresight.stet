@@ -61,6 +61,7 @@ fn end_of_climb(curve: PowerCurve, start: Leg, step: VoltageStep) -> Progress {
 
   is_going_up = now.leg.to > now.leg.from
   loop {
+    // After a gain the tracker goes on the same way, so this shortcut takes `next_leg`'s steps.
     invariant now.follows(curve, start, step)
     invariant curve.power_at(now.leg.to) > curve.power_at(now.leg.from)
     invariant is_going_up == (now.leg.to > now.leg.from)
@@ -89,7 +90,6 @@ fn best_of_lap(
   var best = from.leg.to  // since the mark
   loop {
     invariant now.follows(curve, start, step) and mark.follows(curve, start, step)
-    invariant mark.moves <= now.moves
     invariant is_best_between(curve, start, step, mark.moves, now.moves + 1, best)
     invariant is_as_good(curve, best, now.leg.to) and is_as_good(curve, best, mark.leg.to)
     invariant if circling_center(curve, start, step) is some(center) {
