@@ -5,6 +5,11 @@ import ./output {
 }
 import ./runs { rated_run, rechecked_run, stuck_run, two_hills, unusual_run }
 
+test "report prints what README.md shows for its first run" with scenarios {
+  expect printed_by("report --seed 123 --duration 10s --tick 1s --grid-step 180 --step 10")
+    == golden_text("first_run.txt")
+}
+
 test "report shows the tracker sitting on a local peak" with scenarios {
   expect printed_by("report {stuck_run}") == golden_text("stuck.txt")
 }
