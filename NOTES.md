@@ -45,8 +45,10 @@ None.
 - A tracker's moves are foreseen as if both ends of its last step had been measured in this tick's
   light. The moves that repeat may run from one limit to the other, and the lowest voltage wins a
   tie for the best of them. A marked tracker may harvest more than its local peak on its way there.
-- The report lists only the stretches that last `--min-stretch`, but its totals and `series` include
-  the shorter ones. A stretch's global peak is the usable power, at the lowest voltage that gives it.
+- The duration and the sweep interval have to be whole numbers of ticks.
+- The report lists only the stretches that last `--min-stretch`, which is 1 s by default. Its totals
+  and `series` include the shorter ones.
+- A stretch's global peak is the usable power, at the lowest voltage that gives it.
 - A report's shares are of the first line of their table, and are left out if that's zero.
 - `size` adds up both kinds of clipping before it rounds, so its last digit may differ from the sum
   of a report's two lines.

@@ -45,9 +45,9 @@ Run `stet build`, which writes the program to tmp/main. This command then simula
     Lost above the limits    0.000 Wh    0.00%
     Left within the limits  23.074 Wh   99.41%
 
-The field starts in shade, and the tracker settles near 610 V. From 5 s, part of the field is in the
-sun, and far more power is to be had near 410 V. The tracker only feels the slope where it is, so it
-keeps to the lower peak, and loses 31% of the available energy there.
+The field starts mostly in shade, and the sweep finds the most power at 610 V. As the sun reaches
+more of the modules, a much higher peak appears at a lower voltage. The tracker only feels the slope
+where it is, so from 5 s it's on a local peak, and loses 31% of the run's available energy there.
 
 The tracker's limits, steps and sweeps are proved, and so is the bookkeeping of the energy. The
 physics and the printing are only tested. The last two sections give the details. Before you rely on
