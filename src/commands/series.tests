@@ -1,4 +1,3 @@
-import arrays
 import server/scenarios
 import /src/main { golden_text, printed_by }
 import /src/sky { Sky }
@@ -32,6 +31,10 @@ test "no bypass diodes, equal limits and the shortest times are accepted" with s
       """
 }
 
+fn unusual_watts(lights: [List<F64>], volts: F64) -> F64 {
+  volts * unusual_currents(lights, volts).sum()
+}
+
 test "series prints the mean light on all the modules, and the model's powers" with scenarios {
   sky = Sky(unusual_weather)
   ticks = read_series(printed_by("series {unusual_run}"))
@@ -44,8 +47,7 @@ test "series prints the mean light on all the modules, and the model's powers" w
     // The model is slow.
     if at % 11 != 0 { continue }
     for (volts, watts) in [(tick.volts, tick.harvested), (tick.best_volts, tick.available)] {
-      expected = volts * unusual_currents(lights, volts).sum()
-      expect watts.is_near(expected, volts * 3.0 * amp_tolerance)
+      expect watts.is_near(unusual_watts(lights, volts), volts * 3.0 * amp_tolerance)
     }
   }
 }
@@ -65,11 +67,9 @@ test "each local peak that series names is a peak of the model, with more elsewh
   for at, tick in ticks {
     peak = tick.local_peak_volts else continue
     lights = unusual_lights(sky, 250ms * at)
-    [top, below, above, best] = arrays.map(
-      [peak, peak - 0.5, peak + 0.5, tick.best_volts],
-      volts => volts * unusual_currents(lights, volts).sum(),
-    )
-    expect top > max(below, above) and top < 0.99 * best
+    top = unusual_watts(lights, peak)
+    expect top > max(unusual_watts(lights, peak - 0.5), unusual_watts(lights, peak + 0.5))
+    expect top < 0.99 * unusual_watts(lights, tick.best_volts)
   }
 }
 
