@@ -70,5 +70,6 @@ spec fn Conditions.are_for(self, scenario: Scenario, sky: Sky, tick: Int, with_p
   @time == scenario.tick_length * tick
     and curve_at(scenario.field, sky, @time, scenario.settings.limits) == @curve
     and (@peak_at_any_voltage is not none) == with_peak
+    and @peak_tops_the_curve()
     and is_right_at_any_voltage(scenario.field, sky, @time, @peak_at_any_voltage)
 }

@@ -29,7 +29,10 @@ pub type Conditions {
   pub readonly curve: PowerCurve,
   peak_at_any_voltage: OperatingPoint? = none,  // if it was asked for
 }
-  claim if @peak_at_any_voltage is some(peak) { @curve.global_peak().power <= peak.power }
+
+spec fn Conditions.peak_tops_the_curve(self) -> Bool {
+  if @peak_at_any_voltage is some(peak) { @curve.global_peak().power <= peak.power }
+}
 
 // What happened during one tick. The light and the voltage are steady for the whole of it.
 pub type Sample {
@@ -59,6 +62,8 @@ pub fn Sample.new(
   ratings: Ratings = Ratings {},
 ) -> Sample {
   require conditions.curve.limits == tracker.settings.limits
+  proved require conditions.peak_tops_the_curve()
+
   spec offered = conditions.curve
   claim result.time == conditions.time
   claim result.peak_at_any_voltage == conditions.peak_at_any_voltage
@@ -119,16 +124,11 @@ pub fn Scenario.conditions(
 
   time = @tick_length * tick
   Solution { lights, strings, curve } = solve(@field, sky, time, @settings.limits)
-  Conditions {
-    time,
-    mean_light: lights.sum(row => row.sum()) / F64(@field.rows * @field.modules_per_string),
-    curve,
-    peak_at_any_voltage: if with_peak_at_any_voltage {
-      peak_at_any_voltage(strings, curve)
-    } else {
-      none
-    },
-  }
+  mean_light = lights.sum(row => row.sum()) / F64(@field.rows * @field.modules_per_string)
+  if not with_peak_at_any_voltage { return Conditions { time, mean_light, curve } }
+
+  peak = peak_at_any_voltage(strings, curve)
+  Conditions { time, mean_light, curve, peak_at_any_voltage: peak }
 }
 
 // A tick's curve, for claims. It's optional, since a proof reads a panic as none.
