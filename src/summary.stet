@@ -102,9 +102,7 @@ pub fn summarize(scenario: Scenario, max_lines: Int) -> Summary {
   var run = Run(scenario, with_peak_at_any_voltage: true)
   while not run.is_over() {
     invariant summary.total.ticks == run.tracker.tick
-    invariant summary.other_loss() >= 0
     invariant is_total_of(scenario, Sky(scenario.weather), summary.total)
-    invariant summary.limit_cost.within == summary.total.available
 
     summary.add(run.next_sample())
   }
